@@ -1,0 +1,159 @@
+// The binary table file. Numbers are little-endian, and there's no padding.
+//
+//   file   "AERO", u8 version (1), u8 thinned (0 or 1), u32 axis count, u32 table count,
+//          the axes, the tables, and a u32 CRC-32 of everything before it
+//   axis   name, u8 decimal places, u32 value count, an i32 for each value, and then a bit for each
+//          value that's set if it's essential, lowest bit first and padded to a byte with zeros
+//   table  name, u8 decimal places, u32 tolerance, u8 axis count, a u32 position for each axis, and
+//          an i32 for each grid point, with the last axis changing fastest
+//   name   u8 size, and that many bytes of UTF-8
+import crc
+import cursor { Cursor }
+import ./tables { Axis, Builder, Misfit, Name, Places, Table, TableFile, Tick }
+
+const magic = "AERO"
+const version = 1
+pub const value_bytes = 4
+
+pub data Damaged { offset: Size, problem: Text }
+
+Damaged is Shown {
+  fn text(self) -> Text { "at byte {@offset}: {@problem}" }
+}
+
+// Returns how many bytes an axis with this name and this many values takes.
+pub fn axis_size(name: Name, count: Size) -> Int {
+  6 + name.size + value_bytes * count + count.ceil_div(8)
+}
+
+fn table_size(table: Table) -> Int {
+  7 + table.name.size + 4 * table.axes.size + value_bytes * table.values.size
+}
+
+pub fn encode(file: TableFile) -> List<u8> {
+  // The sizes that thinning weighs are the real ones.
+  claim result.size
+    == 18
+      + file.axes.sum(axis => axis_size(axis.name, axis.ticks.size))
+      + file.tables.sum(table => table_size(table))
+
+  var out = copy magic.bytes
+  out.extend([u8(version), u8(file.is_thinned)])
+  out.put_le32(u32(file.axes.size))
+  out.put_le32(u32(file.tables.size))
+  for axis in file.axes { put_axis(edit out, axis) }
+  for table in file.tables { put_table(edit out, table) }
+  out.put_le32(crc.crc32(0, out))
+  out
+}
+
+fn put_axis(edit out: List<u8>, axis: Axis) {
+  claim out.size == old out.size + axis_size(axis.name, axis.ticks.size)
+
+  put_name(edit out, axis.name)
+  out.push(u8(axis.places))
+  out.put_le32(u32(axis.ticks.size))
+  for tick in axis.ticks { out.put_le32(u32.wrap(tick.value)) }
+
+  var marks = List.filled(axis.ticks.size.ceil_div(8), u8(0))
+  for i, tick in axis.ticks {
+    if tick.is_essential { marks[i / 8] |= u8(1) << (i % 8) }
+  }
+
+  out.extend(marks)
+}
+
+fn put_table(edit out: List<u8>, table: Table) {
+  claim out.size == old out.size + table_size(table)
+
+  put_name(edit out, table.name)
+  out.push(u8(table.places))
+  out.put_le32(table.tolerance)
+  out.push(u8(table.axes.size))
+  for at in table.axes { out.put_le32(u32(at)) }
+  for value in table.values { out.put_le32(u32.wrap(value)) }
+}
+
+fn put_name(edit out: List<u8>, name: Name) {
+  out.push(u8(name.size))
+  out.extend(name)
+}
+
+pub fn decode(bytes: [u8]) -> TableFile fails Damaged {
+  if not bytes.starts_with(magic) { fail damaged(0, "this isn't a binary table file") }
+  read_file(bytes) catch cursor.Error(e) { fail damaged(e.offset, "the file ends too soon") }
+}
+
+fn read_file(bytes: [u8]) -> TableFile {
+  var input = cursor.new(bytes), builder = Builder.new()
+  _ = input.bytes(magic.size)
+  if input.u8() != version { fail damaged(4, "only version {version} can be read") }
+  thinned = input.u8()
+  if thinned > 1 { fail damaged(5, "the thinned flag isn't 0 or 1") }
+  axis_count = input.le32()
+  table_count = input.le32()
+
+  for _ in 0..axis_count { _ = builder.add_axis(read_axis(edit input)) }
+  for _ in 0..table_count { read_table(edit input, edit builder) }
+
+  end = input.position()
+  if input.le32() != crc.crc32(0, bytes[..end]) { fail damaged(end, "the checksum doesn't match") }
+  if not input.is_at_end() {
+    fail damaged(input.position(), "there's data after the checksum")
+  }
+
+  builder.finish(thinned == 1)
+}
+
+fn read_axis(edit input: Cursor) -> Axis {
+  start = input.position()
+  name = read_name(edit input)
+  places = read_places(edit input)
+  values = read_values(edit input, input.le32())
+  marks = input.bytes(values.size.ceil_div(8))
+  ticks = List.filled_by(values.size, i => Tick {
+    value: values[i],
+    is_essential: (marks[i / 8] >> (i % 8)) & 1 == 1,
+  })
+
+  if not tables.is_rising(ticks) { fail damaged(start, "axis {name} is empty, or doesn't rise") }
+  if marks.sum(mark => mark.count_ones()) != ticks.count(tick => tick.is_essential) {
+    fail damaged(start, "axis {name} marks a value that it doesn't have")
+  }
+
+  Axis { name, places, ticks }
+}
+
+fn read_table(edit input: Cursor, edit builder: Builder) {
+  start = input.position()
+  name = read_name(edit input)
+  places = read_places(edit input)
+  tolerance = input.le32()
+  var axes = List<Size>()
+  for _ in 0..input.u8() { axes.push(input.le32()) }
+
+  {
+    values = read_values(edit input, builder.value_count(axes))
+    builder.add_table(Table { name, places, tolerance, axes, values })
+  } catch Misfit(misfit) {
+    fail damaged(start, "table {name} {misfit}")
+  }
+}
+
+fn read_name(edit input: Cursor) -> Name {
+  start = input.position()
+  text = input.bytes(input.u8()).utf8() else fail damaged(start, "a name isn't UTF-8")
+  Name.of(text) else fail damaged(start, "a name isn't one word without / or #")
+}
+
+fn read_places(edit input: Cursor) -> Places {
+  start = input.position()
+  Places.of(input.u8()) else fail damaged(start, "more than {tables.max_places} decimal places")
+}
+
+// The bytes are found before any memory is taken, so a false count costs nothing.
+fn read_values(edit input: Cursor, count: Size) -> List<i32> {
+  input.bytes(count * value_bytes).load_le32s(bits => i32.wrap(bits))
+}
+
+fn damaged(offset: Size, take problem: Text) -> Damaged { Damaged { offset, problem } }
