@@ -1,0 +1,17 @@
+fn parsed(word: Str) -> (Int, Int)? {
+  number = try parse(word)
+  (number.units(number.places), Int(number.places))
+}
+
+test "a number keeps the places that it's written with" {
+  expect parsed("12") == (12, 0)
+  expect parsed("-0.250") == (-250, 3)
+  expect parsed("1.5e-3") == (15, 4)
+  expect parsed("2E2") == (200, 0)
+  expect parsed(each("", "-", "1,5", "nan", "0.0000000001", "1e-10", "1e30")) is none
+  expect show(-5, 2) == "-0.05"
+}
+
+test "a number that's shown reads back" (units: i32, places: Places) {
+  expect parsed(show(units, places)) == (Int(units), Int(places))
+}
