@@ -1,0 +1,106 @@
+// Exact straight-line interpolation in a table. This is the judge of a thinned table, so it shares
+// no arithmetic with the search that proposes one.
+import big { Integer }
+import ./tables { Axis, Table, TableFile, Tick }
+
+// A table's values, with the axes that it uses.
+pub data Grid { axes: List<Axis>, values: List<i32> }
+
+pub fn grid_of(file: TableFile, table: Table) -> Grid {
+  Grid { axes: table.axes.map(at => file.axes[at]), values: table.values }
+}
+
+// Returns the value on each axis of the grid point whose value is stored at this index.
+pub fn point_at(axes: [Axis], index: Int) -> List<i32> {
+  require index >= 0
+  claim result == coordinates(axes, index)
+
+  last = axes.last() else return []
+  var point = point_at(axes[..axes.size - 1], index / last.ticks.size)
+  point.push(last.ticks[index % last.ticks.size].value)
+  point
+}
+
+// The last axis changes fastest, so an index is a number whose digits are positions on the axes.
+pub spec fn coordinates(axes: [Axis], index: Int) -> [i32] {
+  last = axes.last() else return []
+  tick = last.ticks.get(index % last.ticks.size) else return []
+  coordinates(axes[..axes.size - 1], index / last.ticks.size) + [tick.value]
+}
+
+// An interpolated value is this sum over this divisor. Each axis can add 32 bits to both.
+pub data Fraction { sum: Integer, divisor: Integer }
+
+// Returns the table's value at a point, which has to be within its axes.
+pub fn Grid.value_at(self, point: [i32]) -> Fraction {
+  require point.size == @axes.size
+  claim result.sum.value() == weighted_sum(self, point, 0, 0)
+  claim result.divisor.value() == cell_volume(self, point, @axes.size) > 0
+
+  var divisor = Integer.from_int(1)
+  for d, axis in @axes {
+    invariant divisor.value() == cell_volume(self, point, d) > 0
+
+    line = find_line(axis, point[d])
+    if axis.ticks[line].value != point[d] {
+      divisor = divisor.mul_int(Int(axis.ticks[line + 1].value) - axis.ticks[line].value)
+    }
+  }
+
+  Fraction { sum: @sum_from(point, 0, 0), divisor }
+}
+
+// Interpolates along axis `d` and those after it. `row` says which lines of the earlier axes to
+// use.
+fn Grid.sum_from(self, point: [i32], d: Size, row: Int) -> Integer {
+  require d <= @axes.size == point.size
+  claim result.value() == weighted_sum(self, point, d, row)
+
+  if d == @axes.size { return Integer.from_int(@values[row]) }
+  ticks = @axes[d].ticks
+  line = find_line(@axes[d], point[d])
+  below = @sum_from(point, d + 1, row * ticks.size + line)
+  if ticks[line].value == point[d] { return below }
+
+  above = @sum_from(point, d + 1, row * ticks.size + line + 1)
+  below.mul_int(Int(ticks[line + 1].value) - point[d])
+    .add(above.mul_int(Int(point[d]) - ticks[line].value))
+}
+
+fn find_line(axis: Axis, x: i32) -> Int {
+  claim result == line_at_or_below(axis.ticks, x)
+
+  axis.ticks.partition_point(tick => tick.value <= x) - 1
+}
+
+// The position of the last grid line that isn't past x.
+pub spec fn line_at_or_below(ticks: [Tick], x: Int) -> Int {
+  ticks.count(tick => tick.value <= x) - 1
+}
+
+// The values at the corners of the cell around a point, each weighted by the distances from the
+// point to the opposite sides. A point on a grid line uses only that line.
+pub spec fn weighted_sum(grid: Grid, point: [i32], d: Int, row: Int) -> Int {
+  decreases grid.axes.size - d
+
+  axis = grid.axes.get(d) else return grid.values.get(row) else 0
+  x = point.get(d) else return 0
+  line = line_at_or_below(axis.ticks, x)
+  below = weighted_sum(grid, point, d + 1, row * axis.ticks.size + line)
+  above = weighted_sum(grid, point, d + 1, row * axis.ticks.size + line + 1)
+  low = axis.ticks.get(line) else return 0
+  if low.value == x { return below }
+  high = axis.ticks.get(line + 1) else return 0
+  below * (high.value - x) + above * (x - low.value)
+}
+
+// The product of that cell's widths along the first `count` axes, which is the sum of the weights.
+pub spec fn cell_volume(grid: Grid, point: [i32], count: Int) -> Int {
+  axis = grid.axes.get(count - 1) else return 1
+  x = point.get(count - 1) else return 0
+  line = line_at_or_below(axis.ticks, x)
+  low = axis.ticks.get(line) else return 0
+  if low.value == x { return cell_volume(grid, point, count - 1) }
+  high = axis.ticks.get(line + 1) else return 0
+  cell_volume(grid, point, count - 1) * (high.value - low.value)
+}

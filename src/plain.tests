@@ -1,0 +1,47 @@
+// Interpolation in the slow and obvious way, for tests to compare with.
+import big { Integer }
+import ./samples
+import ./tables { Axis, Table, TableFile }
+
+// Returns a table's value at a point as a numerator and a denominator. Every grid point adds its
+// value times a weight, which falls from 1 on its own lines to 0 on the next ones.
+pub fn value_at(file: TableFile, table: Table, point: [i32]) -> (Integer, Integer) {
+  var numerator = Integer.from_int(0), denominator = Integer.from_int(1)
+  for index, lines in samples.grid_points(file.axes, table.axes) {
+    weights = List.filled_by(lines.size, d => weight(file.axes[table.axes[d]], lines[d], point[d]))
+    if weights.any(((part, _)) => part <= 0) { continue }
+    var top = Integer.from_int(table.values[index]), bottom = Integer.from_int(1)
+    for (part, whole) in weights { (top, bottom) = (top.mul_int(part), bottom.mul_int(whole)) }
+    numerator = numerator.mul(bottom).add(top.mul(denominator))
+    denominator = denominator.mul(bottom)
+  }
+
+  (numerator, denominator)
+}
+
+fn weight(axis: Axis, line: Int, x: Int) -> (Int, Int) {
+  here = Int(axis.ticks[line].value)
+  if x == here { return (1, 1) }
+  next = axis.ticks.get(if x < here { line - 1 } else { line + 1 }) else return (0, 1)
+  width = (next.value - here).abs()
+  (width - (x - here).abs(), width)
+}
+
+// Returns the values on the axes of each of a table's grid points, in order.
+pub fn points(file: TableFile, table: Table) -> List<List<i32>> {
+  samples.grid_points(file.axes, table.axes).map(lines => {
+    List.filled_by(lines.size, d => file.axes[table.axes[d]].ticks[lines[d]].value)
+  })
+}
+
+// Whether a table of the thinned file is within its tolerance at every original grid point.
+pub fn is_close(original: TableFile, thinned: TableFile, at: Int) -> Bool {
+  table = original.tables[at]
+  for index, point in points(original, table) {
+    (numerator, denominator) = value_at(thinned, thinned.tables[at], point)
+    error = numerator.sub(denominator.mul_int(table.values[index])).abs()
+    if error.compare(denominator.mul_int(table.tolerance)) > 0 { return false }
+  }
+
+  true
+}
