@@ -54,6 +54,10 @@ pub fn is_rising(ticks: [Tick]) -> Bool {
   ticks.size > 0 and every i in 1..ticks.size { ticks[i - 1].value < ticks[i].value }
 }
 
+pub fn Axis.distance(self, from: Size, to: Size) -> Int {
+  Int(@ticks[to].value) - @ticks[from].value
+}
+
 // Returns how many grid points these axes make, or none if no file could hold so many.
 fn point_count(axes: [Axis], used: [Size]) -> Size? {
   var count: Size = 1
