@@ -30,12 +30,14 @@ fn table_size(table: Table) -> Int {
   7 + table.name.size + 4 * table.axes.size + value_bytes * table.values.size
 }
 
+pub fn file_size(file: TableFile) -> Int {
+  axes = file.axes.sum(axis => axis_size(axis.name, axis.ticks.size))
+  18 + axes + file.tables.sum(table => table_size(table))
+}
+
 pub fn encode(file: TableFile) -> List<u8> {
   // The sizes that thinning weighs are the real ones.
-  claim result.size
-    == 18
-      + file.axes.sum(axis => axis_size(axis.name, axis.ticks.size))
-      + file.tables.sum(table => table_size(table))
+  claim result.size == file_size(file)
 
   var out = copy magic.bytes
   out.extend([u8(version), u8(file.is_thinned)])
