@@ -1,5 +1,8 @@
 // These tests run the real main on a simulated machine.
-import server/scenarios { CommandResult, check_all_or_nothing, read_file_bytes, run_command }
+import server/scenarios {
+  CommandResult, check_all_or_nothing, check_concurrent, read_file_bytes, run_command,
+}
+import ./samples
 
 const wing = """
   axis speed 10 15 20! 25 30
@@ -51,4 +54,63 @@ test "each kind of failure has its exit code, and writes nothing" with scenarios
 
 test "whatever fails, pack writes all of its file or none" with scenarios {
   with_tool(() => check_all_or_nothing("pack wing.txt out"))
+}
+
+test "thin writes the smaller file, and reports on it" with scenarios {
+  expected_report = """
+    Wrote 104 bytes, down from 152.
+
+    lift: 6 of 15 values kept, tolerance 0.02
+      speed  3 of 5 kept  its own axis
+      flap   2 of 3 kept  its own axis
+
+    """
+
+  expected_file = """
+    thinned
+    axis speed 10 20! 30
+    axis flap 0 20
+
+    table lift over speed flap within 0.02
+      0.20 0.60
+      0.30 0.70
+      0.40 0.80
+
+    """
+
+  with_tool(() => {
+    expect run_command("thin wing.aero out") == CommandResult { stdout: expected_report }
+    expect run_command("unpack out") == CommandResult { stdout: expected_file }
+  })
+}
+
+test "the reported sizes are those of the files" (seed: u64) with scenarios {
+  original = binary.encode(samples.random_file(seed))
+  with_tool(() => {
+    scenarios.write_file("in", original)
+    printed = run_command("thin in out").stdout
+    written = read_file_bytes("out") else panic("nothing was written")
+    expect printed.starts_with("Wrote {written.size} bytes, down from {original.size}.\n")
+  })
+}
+
+test "thin won't replace its input, or spend a tolerance twice" with scenarios {
+  with_tool(() => {
+    expect run_command("thin wing.aero wing.aero")
+      == refusal(2, "the output would overwrite the input")
+    expect run_command("unpack wing.aero").stdout == wing
+
+    expect run_command("thin wing.aero once").exit_code == 0
+    expect run_command("thin once twice")
+      == refusal(1, "once: already thinned, so start from its original")
+    expect read_file_bytes("twice") is none
+  })
+}
+
+test "whatever fails, thin writes all of its file or none" with scenarios {
+  with_tool(() => check_all_or_nothing("thin wing.aero out"))
+}
+
+test "two commands that write one file act as if they took turns" with scenarios {
+  with_tool(() => check_concurrent("thin wing.aero out", "pack wing.txt out"))
 }
