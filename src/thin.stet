@@ -5,54 +5,74 @@
 // nothing. Each choice is measured against the original values, so errors never pile up.
 import parallel
 import ./binary
-import ./choose
 import ./lookup { Grid }
 import ./profiles { Lines, Profile, fine }
+import ./sharing { Group, Users }
 import ./tables { Axis, Table, TableFile }
 
 // One table's use of an axis.
 type Use { table: Size, dimension: Size }
 
-// The original file, and what's worked out from it once. `users` has a list for each axis.
-type Job { file: read TableFile, grids: List<Grid>, users: List<List<Use>> }
+// The original file, and what's worked out from it once. `uses` has a list for each axis.
+type Job { file: read TableFile, grids: List<Grid>, uses: List<List<Use>> }
 
 // The lines that each table keeps on each of its axes.
 type Plan { kept: List<List<Lines>> }
 
 type Order = first_to_last | last_to_first
 type Allowance = equal_parts(Order) | whole_tolerance
+type Lists = shared_only | own_allowed
+
+// Which is best depends on the data, so all are tried. Those that start by sharing make sure that
+// giving tables their own axes never ends up worse than not doing so.
+const attempts: List<(Order, Lists)> = [
+  (:first_to_last, :shared_only),
+  (:last_to_first, :shared_only),
+  (:first_to_last, :own_allowed),
+  (:last_to_first, :own_allowed),
+]
 
 pub fn thin(file: TableFile) -> TableFile {
   job = Job.new(file)
-  results = parallel.map(Order.all, order => job.apply(job.search(order)))
-  results.min_by(thinned => binary.file_size(thinned)) else panic("there's more than one attempt")
+  results = parallel.map(attempts, ((order, start)) => job.apply(job.search(order, start)))
+  results.min_by(thinned => (binary.file_size(thinned), thinned.axes.size))
+    else panic("there's more than one attempt")
 }
 
 fn Job.new(file: TableFile) -> Job {
-  var users = List.filled(file.axes.size, List<Use>())
+  var uses = List.filled(file.axes.size, List<Use>())
   for at, table in file.tables {
-    for dimension, axis in table.axes { users[axis].push(Use { table: at, dimension }) }
+    for dimension, axis in table.axes { uses[axis].push(Use { table: at, dimension }) }
   }
 
-  Job { file, grids: file.tables.map(table => lookup.grid_of(file, table)), users }
+  Job { file, grids: file.tables.map(table => lookup.grid_of(file, table)), uses }
 }
 
-fn Job.search(self, order: Order) -> Plan {
+fn Job.search(self, order: Order, start: Lists) -> Plan {
+  var plan = @first_plan(order, start)
+  while @round(edit plan, order, :whole_tolerance, :own_allowed) {}
+  plan
+}
+
+fn Job.first_plan(self, order: Order, lists: Lists) -> Plan {
   var plan = Plan { kept: @grids.map(grid => grid.axes.map(axis => all_lines(axis))) }
-  _ = @round(edit plan, order, :equal_parts(order))
-  while @round(edit plan, order, :whole_tolerance) {}
+  _ = @round(edit plan, order, :equal_parts(order), lists)
+  if lists is :shared_only {
+    while @round(edit plan, order, :whole_tolerance, lists) {}
+  }
+
   plan
 }
 
 fn all_lines(axis: Axis) -> Lines { List.filled_by(axis.ticks.size, line => Size(line)) }
 
 // Returns whether the plan got better.
-fn Job.round(self, edit plan: Plan, order: Order, allowance: Allowance) -> Bool {
+fn Job.round(self, edit plan: Plan, order: Order, allowance: Allowance, lists: Lists) -> Bool {
   var is_better = false
-  for step in 0..@users.size {
-    at = if order is :first_to_last { step } else { @users.size - 1 - step }
-    if @users[at].is_empty() or not can_thin(@file.axes[at]) { continue }
-    if @improve_axis(edit plan, at, allowance) { is_better = true }
+  for step in 0..@uses.size {
+    at = if order is :first_to_last { step } else { @uses.size - 1 - step }
+    if @uses[at].is_empty() or not can_thin(@file.axes[at]) { continue }
+    if @improve_axis(edit plan, at, allowance, lists) { is_better = true }
   }
 
   is_better
@@ -63,17 +83,47 @@ fn can_thin(axis: Axis) -> Bool {
 }
 
 // Chooses one axis's lines afresh, and returns whether that was better than what the plan had.
-fn Job.improve_axis(self, edit plan: Plan, at: Size, allowance: Allowance) -> Bool {
-  users = @users[at]
-  views = users.map(use => {
-    Profile.new(@grids[use.table], plan.kept[use.table], use.dimension, @limit(use, allowance))
-  })
+fn Job.improve_axis(self, edit plan: Plan, at: Size, allowance: Allowance, lists: Lists) -> Bool {
+  uses = @uses[at]
+  users = Users {
+    axis: @file.axes[at],
+    profiles: uses.map(use => {
+      Profile.new(@grids[use.table], plan.kept[use.table], use.dimension, @limit(use, allowance))
+    }),
+    bytes_per_line: uses.map(use => plan.bytes_per_line(use)),
+  }
 
-  everyone = List.filled_by(users.size, user => Size(user))
-  lines = choose.fewest_lines(@file.axes[at], views, everyone) else return false
-  if lines.size >= plan.kept[users[0].table][users[0].dimension].size { return false }
-  for use in users { plan.kept[use.table][use.dimension] = lines }
+  current = plan.groups(uses)
+  var candidates = List<List<Group>>()
+  if users.all_together() is some(together) { candidates.push(together) }
+  if lists is :own_allowed and uses.size > 1 {
+    candidates.push(users.merge(current))
+    candidates.push(users.merge(users.all_apart(current)))
+  }
+
+  best = candidates.min_by(groups => users.cost(groups)) else return false
+  if users.cost(best) >= users.cost(current) { return false }
+  for group in best {
+    for user in group.members {
+      plan.kept[uses[user].table][uses[user].dimension] = group.lines
+    }
+  }
+
   true
+}
+
+fn Plan.groups(self, uses: [Use]) -> List<Group> {
+  sharing.groups_of(uses.map(use => @kept[use.table][use.dimension]))
+}
+
+// Returns the size of the values that a table stores for each line that it keeps on this axis.
+fn Plan.bytes_per_line(self, use: Use) -> Int {
+  var bytes = binary.value_bytes
+  for dimension, lines in @kept[use.table] {
+    if dimension != use.dimension { bytes *= lines.size }
+  }
+
+  bytes
 }
 
 // Returns the largest error that a table may have once this axis has had its turn. It never falls
@@ -88,17 +138,28 @@ fn Job.limit(self, use: Use, allowance: Allowance) -> Int {
   fine * turns / thinnable.size * table.tolerance
 }
 
+// Each original axis keeps its position in the file, and any extra lists come after them all.
 fn Job.apply(self, plan: Plan) -> TableFile {
   var axes = copy @file.axes
-  for at, users in @users {
-    use = users.first() else continue
-    axes[at] = with_lines(@file.axes[at], plan.kept[use.table][use.dimension])
-  }
-
-  tables = List.filled_by(@grids.size, at => Table {
+  var tables = List.filled_by(@grids.size, at => Table {
     ..@file.tables[at],
     values: kept_values(@grids[at], plan.kept[at]),
   })
+
+  for at, uses in @uses {
+    for rank, group in plan.groups(uses) {
+      axis = with_lines(@file.axes[at], group.lines)
+      if rank == 0 {
+        axes[at] = axis
+      } else {
+        for user in group.members {
+          tables[uses[user].table].axes[uses[user].dimension] = axes.size
+        }
+
+        axes.push(axis)
+      }
+    }
+  }
 
   TableFile { axes, tables, is_thinned: true }
 }

@@ -61,3 +61,76 @@ test "a thinned file keeps every promise, by the plain version" (seed: u64) {
     }
   }
 }
+
+// A table over x that's flat but for a bump at each of these lines, in each of its `rows`.
+fn bumpy(name: Str, bumps: [Int], rows: Int = 1) -> Text {
+  row = List.filled_by(9, line => if bumps.has(line) { "9 " } else { "0 " }).join("")
+  "table {name} over {if rows > 1 { "y x" } else { "x" }} within 0\n{row.repeat(rows)}\n"
+}
+
+const nine_lines = "axis x 0 1 2 3 4 5 6 7 8\n"
+
+test "a table gets its own axis only when that saves space" {
+  // A list of two values takes 16 bytes, as do four values of b. So four aren't enough.
+  expect outline(nine_lines + bumpy("a", [2, 3]) + bumpy("b", []))
+    == "axis x 0 1 2 3 4 8; table a over x within 0; table b over x within 0"
+  expect outline(nine_lines + bumpy("a", [2, 4]) + bumpy("b", []))
+    == "axis x 0 1 2 3 4 5 8; axis x/2 0 8; table a over x within 0; table b over x/2 within 0"
+}
+
+test "a line costs more in a table with more axes" {
+  expect outline(nine_lines + "axis y 0 1\n" + bumpy("a", [2]) + bumpy("b", [], rows: 2))
+    == "axis x 0 1 2 3 8; axis y 0 1; axis x/2 0 8; table a over x within 0; table b over y x/2 within 0"
+}
+
+test "tables can share a new list that's neither one's own best" {
+  tables = bumpy("a", [1, 3, 5, 7]) + bumpy("b", [0]) + bumpy("c", [8])
+  expect outline(nine_lines + tables)
+    .starts_with("axis x 0 1 2 3 4 5 6 7 8; axis x/2 0 1 7 8; table")
+}
+
+test "an own axis keeps the essential values too" {
+  tables = bumpy("a", [1, 3, 5, 7]) + bumpy("b", [])
+  expect outline(nine_lines.replace("4", "4!") + tables).contains("axis x/2 0 4! 8;")
+}
+
+test "own axes never do worse than shared ones" (seed: u64) {
+  original = samples.random_file(seed)
+  job = Job.new(original)
+  thinned = thin(original)
+  for order in Order.all {
+    shared_size = binary.encode(job.apply(job.first_plan(order, :shared_only))).size
+    expect binary.encode(thinned).size <= shared_size
+    if thinned.axes.size > original.axes.size { expect binary.encode(thinned).size < shared_size }
+  }
+}
+
+// Returns the file in which the users of one list have moved to another, and the first is gone.
+fn moved(original: TableFile, thinned: TableFile, from: Size, to: Size) -> TableFile {
+  var file = copy thinned
+  for at, edit table in file.tables {
+    table.axes = table.axes.map(axis => if axis == from { to } else { axis })
+    old_points = plain.points(original, original.tables[at])
+    table.values = plain.points(thinned, table).map(point => {
+      original.tables[at].values[old_points.find(point) else panic("it's an original point")]
+    })
+
+    table.axes = table.axes.map(axis => Size(if axis > from { axis - 1 } else { axis }))
+  }
+
+  _ = file.axes.remove(from)
+  file
+}
+
+test "no list is stored that another one could replace for free" (seed: u64) {
+  original = samples.random_file(seed)
+  thinned = thin(original)
+  for from, axis in thinned.axes {
+    for to, other in thinned.axes {
+      if to == from or other.name != axis.name { continue }
+      file = moved(original, thinned, from, to)
+      expect binary.encode(file).size > binary.encode(thinned).size
+        or any at in 0..file.tables.size { not plain.is_close(original, file, at) }
+    }
+  }
+}
