@@ -11,12 +11,17 @@ pub type Broken = table_count | heading(table: Size) | axis(table: Size) | toler
 
 // Returns each table's error at each of its original grid points.
 pub fn check(original: TableFile, thinned: TableFile) -> List<List<Int>> fails Broken {
-  claim if succeeds { keeps_promises(original, thinned) }
+  claim succeeds == keeps_promises(original, thinned)
+  claim if succeeds {
+    result.size == original.tables.size
+      and every at in 0..result.size { are_errors_of(original, thinned, at, result[at]) }
+  }
 
   if thinned.tables.size != original.tables.size { fail :table_count }
   var errors = List<List<Int>>()
   for at in 0..original.tables.size {
     invariant every done in 0..at { table_keeps_promises(original, thinned, done) }
+    invariant every done in 0..at { are_errors_of(original, thinned, done, errors[done]) }
 
     errors.push(check_table(original, thinned, at))
   }
@@ -26,7 +31,8 @@ pub fn check(original: TableFile, thinned: TableFile) -> List<List<Int>> fails B
 
 fn check_table(original: TableFile, thinned: TableFile, at: Size) -> List<Int> fails Broken {
   require at < original.tables.size, at < thinned.tables.size
-  claim if succeeds { table_keeps_promises(original, thinned, at) }
+  claim succeeds == table_keeps_promises(original, thinned, at)
+  claim if succeeds { are_errors_of(original, thinned, at, result) }
 
   table = original.tables[at]
   if not has_same_heading(table, thinned.tables[at]) { fail :heading(at) }
@@ -108,6 +114,15 @@ spec fn is_within(before: Grid, after: Grid, index: Int, tolerance: Int) -> Bool
     and (value - tolerance) * volume
       <= weighted_sum(after, point, 0, 0)
       <= (value + tolerance) * volume
+}
+
+spec fn are_errors_of(original: TableFile, thinned: TableFile, at: Int, errors: [Int]) -> Bool {
+  table = original.tables.get(at) else return false
+  new_table = thinned.tables.get(at) else return false
+  before = grid_of(original, table)
+  after = grid_of(thinned, new_table)
+  errors.size == before.values.size
+    and every index in 0..errors.size { is_error_at(before, after, index, errors[index]) }
 }
 
 // `error` is the exact error, rounded away from zero to a whole step.

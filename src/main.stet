@@ -11,16 +11,21 @@ import ./thin
 
 // Shrinks binary lookup tables, by removing the grid lines that interpolation can replace.
 type Command =
-  | thin(input: cli.File, output: cli.File)  // write a smaller file, and report on it
-  | pack(text: cli.File, output: cli.File)   // make a binary table file from its text form
-  | unpack(input: cli.File)                  // print a binary table file in its text form
+  | thin(input: cli.File, output: cli.File, ThinOptions)  // write a smaller file, and report on it
+  | pack(text: cli.File, output: cli.File)  // make a binary table file from its text form
+  | unpack(input: cli.File)  // print a binary table file in its text form
+
+data ThinOptions {
+  worst: Size = 3,  // list the N worst errors of each table
+}
 
 Command is cli.Cli
+ThinOptions is cli.Cli { worst as "--worst N" }
 
 // The ways that a run can fail. Each one holds the message for the user.
 type Failure = bad_input(Text) | bad_arguments(Text) | write_failed(Text)
 
-fn thin_file(input: Path, output: Path) {
+fn thin_file(input: Path, output: Path, worst: Size) {
   refuse_to_overwrite(input, output)
   original = load(input)
   if original.is_thinned {
@@ -30,11 +35,11 @@ fn thin_file(input: Path, output: Path) {
   // What's checked is read back from the very bytes that will be saved.
   bytes = binary.encode(thin.thin(original))
   thinned = binary.decode(bytes) catch e { panic("the new file can't be read: {e}") }
-  _ = audit.check(original, thinned) catch e { panic("the new file failed its check: {e}") }
+  errors = audit.check(original, thinned) catch e { panic("the new file failed its check: {e}") }
 
   save(output, bytes)
   print(report.size_line(bytes.size, binary.file_size(original)))
-  print(report.details(original, thinned))
+  print(report.details(original, thinned, errors, worst))
 }
 
 fn pack(text_path: Path, output: Path) {
@@ -68,7 +73,7 @@ fn print(text: Str) {
 
 fn run(command: Command) {
   match command {
-    :thin(input, output) => thin_file(input.path(), output.path())
+    :thin(input, output, options) => thin_file(input.path(), output.path(), options.worst)
     :pack(text, output) => pack(text.path(), output.path())
     :unpack(input) => print(text_form.show(load(input.path())))
   }

@@ -63,6 +63,10 @@ test "thin writes the smaller file, and reports on it" with scenarios {
     lift: 6 of 15 values kept, tolerance 0.02
       speed  3 of 5 kept  its own axis
       flap   2 of 3 kept  its own axis
+      Worst errors:
+        speed  flap  original      new     error  of tolerance
+           25     0      0.33  0.35000  +0.02000          100%
+           10    10      0.41  0.40000  -0.01000           50%
 
     """
 
@@ -81,6 +85,9 @@ test "thin writes the smaller file, and reports on it" with scenarios {
   with_tool(() => {
     expect run_command("thin wing.aero out") == CommandResult { stdout: expected_report }
     expect run_command("unpack out") == CommandResult { stdout: expected_file }
+    expect run_command("thin wing.aero out --worst 1").stdout.ends_with("100%\n")
+    expect run_command("thin wing.aero out --worst 0").stdout.ends_with("its own axis\n")
+    expect run_command("thin wing.aero out --worst -1").exit_code == 2
   })
 }
 

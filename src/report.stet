@@ -1,5 +1,7 @@
 // What the thin command tells its user.
-import unicode
+import unicode { Align }
+import ./audit
+import ./lookup
 import ./numbers
 import ./tables { Table, TableFile }
 import ./text_form
@@ -8,8 +10,8 @@ pub fn size_line(written: Size, original: Size) -> Text {
   "Wrote {written} bytes, down from {original}.\n"
 }
 
-// Describes what became of each table.
-pub fn details(original: TableFile, thinned: TableFile) -> Text {
+// Describes what became of each table. `errors` are those that the audit found.
+pub fn details(original: TableFile, thinned: TableFile, errors: [List<Int>], count: Size) -> Text {
   labels = text_form.labels(thinned.axes)
   var user_counts = List.filled(thinned.axes.size, 0)
   for table in thinned.tables {
@@ -27,6 +29,7 @@ pub fn details(original: TableFile, thinned: TableFile) -> Text {
     })
 
     out.add(unicode.format_table(rows, [:left, :right]))
+    if count > 0 { out.add(worst_errors(original, before, errors[at], count)) }
   }
 
   out
@@ -39,4 +42,59 @@ fn heading(before: Table, after: Table) -> Text {
 
 fn sharing(user_count: Int) -> Text {
   if user_count == 1 { "its own axis" } else { "shared by {user_count} tables" }
+}
+
+fn worst_errors(original: TableFile, table: Table, errors: [Int], count: Size) -> Text {
+  indexes = worst(errors, count).filter(index => errors[index] != 0)
+  if indexes.is_empty() { return "  No errors: every original value is met exactly.\n" }
+
+  axes = table.axes.map(at => original.axes[at])
+  titles: List<Text> = ["original", "new", "error", "of tolerance"]
+  var rows: List<List<Text>> = [axes.map(axis => Text(axis.name)) + titles]
+  for index in indexes {
+    point = lookup.point_at(axes, index)
+    place = List.filled_by(axes.size, d => numbers.show(point[d], axes[d].places))
+    rows.push(place + error_cells(table, table.values[index], errors[index]))
+  }
+
+  lines = unicode.format_table(rows, List.filled(axes.size + titles.size, Align.right))
+  "  Worst errors:\n" + lines.lines().map(line => "    {line}\n").join("")
+}
+
+// The error isn't zero, so neither is the tolerance.
+fn error_cells(table: Table, original: i32, error: Int) -> List<Text> {
+  places = table.places + audit.extra_places
+  percent = (100 * error.abs()).ceil_div(Int(table.tolerance) * audit.steps_per_unit)
+  [
+    numbers.show(original, table.places),
+    numbers.show(Int(original) * audit.steps_per_unit + error, places),
+    "{if error > 0 { "+" } else { "" }}{numbers.show(error, places)}",
+    "{percent}%",
+  ]
+}
+
+// Returns the indexes of the `count` largest errors, largest first. Ties go to the earlier point.
+fn worst(errors: [Int], count: Size) -> List<Int> {
+  claim result.size == min(count, errors.size)
+  claim every index in result { 0 <= index < errors.size }
+  claim every i in 1..result.size { errors[result[i - 1]].abs() >= errors[result[i]].abs() }
+
+  // No point that's left out has a larger error than one that's listed.
+  claim every other in 0..errors.size {
+    result.has(other) or every index in result { errors[index].abs() >= errors[other].abs() }
+  }
+
+  var ranked = List.filled_by(errors.size, index => (-errors[index].abs(), index))
+  spec unsorted = ranked
+  ranked.sort_by_int(entry => entry.0)
+  prove every entry in ranked {
+    0 <= entry.1 < errors.size and entry.0 == -errors[entry.1].abs()
+  }
+
+  prove every other in 0..errors.size { ranked.has(unsorted[other]) }
+  prove every i in 0..ranked.size {
+    every j in i..ranked.size { ranked[i].0 <= ranked[j].0 }
+  }
+
+  ranked.first_items(count).map(entry => entry.1)
 }
