@@ -25,7 +25,21 @@ ThinOptions is cli.Cli { worst as "--worst N" }
 // The ways that a run can fail. Each one holds the message for the user.
 type Failure = bad_input(Text) | bad_arguments(Text) | write_failed(Text)
 
+// Nothing is written in any other way.
+claim never uses files except [files.read, save]
+
 fn thin_file(input: Path, output: Path, worst: Size) {
+  // What's saved reads back as tables that keep every promise to those that were loaded.
+  claim before save(_, saved) {
+    last load returned loaded
+      and binary.decode(saved) returns read_back
+      and audit.keeps_promises(loaded, read_back)
+  }
+
+  // The size that's reported is that of the bytes that have been saved.
+  claim before report.size_line(size, _) { last save(_, saved) returned _ and size == saved.size }
+  claim if succeeds { save.calls.size == 1 and report.size_line called }
+
   refuse_to_overwrite(input, output)
   original = load(input)
   if original.is_thinned {
@@ -64,6 +78,9 @@ fn refuse_to_overwrite(input: Path, output: Path) {
 }
 
 fn save(path: Path, bytes: [u8]) {
+  claim before io.save(to, saved, _) { to == path and saved == bytes }
+  claim if succeeds { io.save returned _ }
+
   io.save(path, bytes) catch e { fail Failure.write_failed(e.unquoted()) }
 }
 
