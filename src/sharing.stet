@@ -88,9 +88,9 @@ fn Users.joint_lines(self, a: Group, b: Group, may_search: Bool) -> Lines? {
 
 // Whether a group can give up its list for one that's stored anyway, at no cost.
 fn Users.can_adopt(self, group: Group, lines: Lines) -> Bool {
-  group.members.all(user => choose.suits(@axis, @profiles, user, lines))
-    and lines.size * group.members.sum(user => @bytes_per_line[user])
-      <= @group_bytes(group.members, group.lines.size)
+  values_size = lines.size * group.members.sum(user => @bytes_per_line[user])
+  values_size <= @group_bytes(group.members, group.lines.size)
+    and group.members.all(user => choose.suits(@axis, @profiles, user, lines))
 }
 
 // Groups the users that have the same lines, in the order that they first appear.
