@@ -121,3 +121,14 @@ test "whatever fails, thin writes all of its file or none" with scenarios {
 test "two commands that write one file act as if they took turns" with scenarios {
   with_tool(() => check_concurrent("thin wing.aero out", "pack wing.txt out"))
 }
+
+const glider: [u8] = embed "../example/glider.txt"
+
+test "the example in README.md" with scenarios {
+  with_tool(() => {
+    scenarios.write_file("glider.txt", glider)
+    expect run_command("pack glider.txt glider.aero").exit_code == 0
+    printed = run_command("thin glider.aero small.aero --worst 2").stdout
+    expect printed.starts_with("Wrote 602 bytes, down from 4364.\n")
+  })
+}
