@@ -3,6 +3,12 @@
 ## Open questions about the spec
 - **What does the students' file look like?** SPEC.md calls it invented and gives no layout, so this
   program defines one. It holds fixed-point numbers, so that "within tolerance" is exact.
+- **May a thinned file be thinned again?** Its errors would add to the first run's, and could reach
+  twice the tolerance. So `thin` marks its output, and refuses a file that has the mark. The text
+  form shows the mark as a line that says `thinned`.
+- **How does the aircraft's computer round?** The promise is about exact interpolation. It still
+  holds if only the final answer is rounded to the table's last decimal place. A reader that rounds
+  at each axis can be further off, and needs a smaller tolerance.
 
 ## Rules that must always hold
 1. At every original grid point, the new table is within its tolerance of the original value.
@@ -12,3 +18,19 @@
 5. The new file is never larger than the original, and a table gets its own axis only to save space.
 6. The errors that the report calls the worst are the worst, and are where it says.
 7. The original is never overwritten, and a run that fails leaves no half-written file.
+
+## Other rules
+- A tolerance is an absolute amount in the table's own units, and an error may equal it.
+- An essential value is kept by every table that used its axis, even one that gets its own list.
+- An axis that no table uses is left as it is.
+- Tables and original axes keep their positions in the file. New lists come after the original axes,
+  and have the name of the axis that they came from.
+- If sharing a list and having two take the same space, the tables share.
+- Tables that began on different axes never share a list, even if those axes are alike.
+- A name is 1 to 255 bytes of printable UTF-8, with no space, `/` or `#`. Tables have different
+  names. A table has 1 to 255 axes, which have different names too.
+- `pack` gives an axis or a table the most decimal places that any of its numbers has, counting a
+  table's tolerance. It refuses a number that doesn't then fit in 32 bits.
+- The list of worst errors leaves out points that have none, and ties go to the point that's stored
+  first. The share of the tolerance is rounded up to a whole percent.
+- An output file that exists already is replaced.
