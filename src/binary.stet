@@ -43,8 +43,21 @@ pub fn encode(file: TableFile) -> List<u8> {
   out.extend([u8(version), u8(file.is_thinned)])
   out.put_le32(u32(file.axes.size))
   out.put_le32(u32(file.tables.size))
-  for axis in file.axes { put_axis(edit out, axis) }
-  for table in file.tables { put_table(edit out, table) }
+  for at, axis in file.axes {
+    // The axes follow the 14 bytes of the header.
+    invariant out.size == 14 + file.axes[..at].sum(done => axis_size(done.name, done.ticks.size))
+
+    put_axis(edit out, axis)
+  }
+
+  spec tables_start = out.size
+  for at, table in file.tables {
+    // The tables follow the axes.
+    invariant out.size == tables_start + file.tables[..at].sum(done => table_size(done))
+
+    put_table(edit out, table)
+  }
+
   out.put_le32(crc.crc32(0, out))
   out
 }

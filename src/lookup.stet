@@ -7,6 +7,9 @@ import ./tables { Axis, Table, TableFile, Tick }
 pub data Grid { axes: List<Axis>, values: List<i32> }
 
 pub fn grid_of(file: TableFile, table: Table) -> Grid {
+  claim result.values == table.values and result.axes.size == table.axes.size
+  claim every d, at in table.axes { result.axes[d] == file.axes[at] }
+
   Grid { axes: table.axes.map(at => file.axes[at]), values: table.values }
 }
 
