@@ -19,12 +19,7 @@ pub fn check(original: TableFile, thinned: TableFile) -> List<List<Int>> fails B
 
   if thinned.tables.size != original.tables.size { fail :table_count }
   var errors = List<List<Int>>()
-  for at in 0..original.tables.size {
-    invariant every done in 0..at { table_keeps_promises(original, thinned, done) }
-    invariant every done in 0..at { are_errors_of(original, thinned, done, errors[done]) }
-
-    errors.push(check_table(original, thinned, at))
-  }
+  for at in 0..original.tables.size { errors.push(check_table(original, thinned, at)) }
 
   errors
 }

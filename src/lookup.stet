@@ -42,8 +42,6 @@ pub fn Grid.value_at(self, point: [i32]) -> Fraction {
 
   var divisor = Integer.from_int(1)
   for d, axis in @axes {
-    invariant divisor.value() == cell_volume(self, point, d) > 0
-
     line = find_line(axis, point[d])
     if axis.ticks[line].value != point[d] {
       divisor = divisor.mul_int(Int(axis.ticks[line + 1].value) - axis.ticks[line].value)

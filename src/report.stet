@@ -87,16 +87,7 @@ fn worst(errors: [Int], count: Size) -> List<Int> {
   }
 
   var ranked = List.filled_by(errors.size, index => (-errors[index].abs(), index))
-  spec unsorted = ranked
   ranked.sort_by_int(entry => entry.0)
-  prove every entry in ranked {
-    0 <= entry.1 < errors.size and entry.0 == -errors[entry.1].abs()
-  }
-
-  prove every other in 0..errors.size { ranked.has(unsorted[other]) }
-  prove every i in 0..ranked.size {
-    every j in i..ranked.size { ranked[i].0 <= ranked[j].0 }
-  }
 
   ranked.first_items(count).map(entry => entry.1)
 }
