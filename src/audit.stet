@@ -31,8 +31,8 @@ fn check_table(original: TableFile, thinned: TableFile, at: Size) -> List<Int> f
 
   table = original.tables[at]
   if not has_same_heading(table, thinned.tables[at]) { fail :heading(at) }
-  before = grid_of(original, table)
-  after = grid_of(thinned, thinned.tables[at])
+  before = grid_of(original, at)
+  after = grid_of(thinned, at)
   for d, axis in before.axes {
     if not check_axis(axis, after.axes[d]) { fail :axis(at) }
   }
@@ -81,8 +81,8 @@ pub spec fn keeps_promises(original: TableFile, thinned: TableFile) -> Bool {
 spec fn table_keeps_promises(original: TableFile, thinned: TableFile, at: Int) -> Bool {
   table = original.tables.get(at) else return false
   new_table = thinned.tables.get(at) else return false
-  before = grid_of(original, table)
-  after = grid_of(thinned, new_table)
+  before = grid_of(original, at)
+  after = grid_of(thinned, at)
   has_same_heading(table, new_table)
     and after.axes.size == before.axes.size
     and (every d in 0..before.axes.size { keeps_required_values(before.axes[d], after.axes[d]) })
@@ -112,10 +112,9 @@ spec fn is_within(before: Grid, after: Grid, index: Int, tolerance: Int) -> Bool
 }
 
 spec fn are_errors_of(original: TableFile, thinned: TableFile, at: Int, errors: [Int]) -> Bool {
-  table = original.tables.get(at) else return false
-  new_table = thinned.tables.get(at) else return false
-  before = grid_of(original, table)
-  after = grid_of(thinned, new_table)
+  if not (0 <= at < original.tables.size and at < thinned.tables.size) { return false }
+  before = grid_of(original, at)
+  after = grid_of(thinned, at)
   errors.size == before.values.size
     and every index in 0..errors.size { is_error_at(before, after, index, errors[index]) }
 }

@@ -21,7 +21,7 @@ test "an error far too small for a float is still an error" {
   thinned = names.map(name => "axis {name} -1 2147483647\n").join("") + heading
   before = text_form.parse(original + "0 ".repeat(242) + "1")
   after = text_form.parse(thinned + "0 ".repeat(31) + "1")
-  expect error_at(grid_of(before, before.tables[0]), grid_of(after, after.tables[0]), 121) == 1
+  expect error_at(grid_of(before, 0), grid_of(after, 0), 121) == 1
   expect check(before, after) fails :tolerance(0)
 }
 

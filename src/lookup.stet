@@ -1,16 +1,20 @@
 // Exact straight-line interpolation in a table. This is the judge of a thinned table, so it shares
 // no arithmetic with the search that proposes one.
 import big { Integer }
-import ./tables { Axis, Table, TableFile, Tick }
+import ./tables { Axis, TableFile, Tick }
 
 // A table's values, with the axes that it uses.
-pub data Grid { axes: List<Axis>, values: List<i32> }
+pub data Grid { axes: List<Axis>, values: List<i32> } where tables.point_count(axes) == values.size
 
-pub fn grid_of(file: TableFile, table: Table) -> Grid {
-  claim result.values == table.values and result.axes.size == table.axes.size
-  claim every d, at in table.axes { result.axes[d] == file.axes[at] }
+// Returns the grid of the table at this position in the file.
+pub fn grid_of(file: TableFile, at: Size) -> Grid {
+  require at < file.tables.size
+  claim never panics
+  claim result.values == file.tables[at].values and result.axes.size == file.tables[at].axes.size
+  claim every d, axis in file.tables[at].axes { result.axes[d] == file.axes[axis] }
 
-  Grid { axes: table.axes.map(at => file.axes[at]), values: table.values }
+  table = file.tables[at]
+  Grid { axes: table.axes.map(axis => file.axes[axis]), values: table.values }
 }
 
 // Returns the value on each axis of the grid point whose value is stored at this index.

@@ -18,7 +18,7 @@ test "a point in a cell, worked by hand" {
 test "points and values match the plain version" (seed: u64) {
   file = samples.random_file(seed)
   table = file.tables[0]
-  grid = grid_of(file, table)
+  grid = grid_of(file, 0)
   expect List.filled_by(grid.values.size, i => point_at(grid.axes, i)) == plain.points(file, table)
 
   var rng = random.new(seed)

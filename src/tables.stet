@@ -21,6 +21,7 @@ pub data Axis { name: Name, places: Places, ticks: List<Tick> } where is_rising(
 pub data Table { name: Name, places: Places, tolerance: u32, axes: List<Size>, values: List<i32> }
 
 pub data TableFile { axes: List<Axis>, tables: List<Table>, is_thinned: Bool = false }
+  where every table in tables { fits(table, axes) }
 
 // The ways in which a table may not fit the rest of its file.
 pub type Misfit =
@@ -58,14 +59,41 @@ pub fn Axis.distance(self, from: Size, to: Size) -> Int {
   Int(@ticks[to].value) - @ticks[from].value
 }
 
+// Whether a table's axes are among these, and it has one value for each of their grid points.
+pub fn fits(table: Table, axes: [Axis]) -> Bool {
+  1 <= table.axes.size <= max_dimensions
+    and table.axes.all(at => at < axes.size)
+    and point_count(table.axes.map(at => axes[at])) == table.values.size
+}
+
 // Returns how many grid points these axes make, or none if no file could hold so many.
-fn point_count(axes: [Axis], used: [Size]) -> Size? {
+pub fn point_count(axes: [Axis]) -> Size? {
+  claim never panics
+  claim if result is some(count) {
+    count == grid_size(axes)
+  } else {
+    grid_size(axes) > Size.largest()
+  }
+
   var count: Size = 1
-  for at in used {
-    count = try Size.of(try count.checked_mul(axes[at].ticks.size))
+  for at, axis in axes {
+    proof prefix_is_smaller(axes, at + 1)
+    count = try Size.of(try count.checked_mul(axis.ticks.size))
   }
 
   count
+}
+
+proof fn prefix_is_smaller(axes: [Axis], count: Int) {
+  require 0 <= count <= axes.size
+  claim grid_size(axes[..count]) <= grid_size(axes)
+}
+
+pub spec fn grid_size(axes: [Axis]) -> Int {
+  claim result >= 1
+
+  last = axes.last() else return 1
+  grid_size(axes[..axes.size - 1]) * last.ticks.size
 }
 
 // Builds a file from outside data, and refuses each table that doesn't fit what came before it.
@@ -84,7 +112,7 @@ pub fn Builder.value_count(self, used: [Size]) -> Size fails Misfit {
   if not (1 <= used.size <= max_dimensions) { fail :bad_axis_count }
   if used.any(at => at >= @axes.size) { fail :unknown_axis }
   if Set.of(used.map(at => Text(@axes[at].name))).size < used.size { fail :repeated_axis }
-  point_count(@axes, used) else fail :too_many_points
+  point_count(used.map(at => @axes[at])) else fail :too_many_points
 }
 
 pub fn Builder.add_table(edit self, take table: Table) fails Misfit {

@@ -37,3 +37,11 @@ test "a grid too large to count is refused" {
   for i in 0..64 { used.push(builder.add_axis(axis("x{i}", [0, 1]))) }
   expect builder.value_count(used) fails :too_many_points
 }
+
+test "no file can hold a table that doesn't fit its axes" {
+  axes = [axis("speed", [1, 2, 3]), axis("flap", [0, 5])]
+  expect fits(zeros("lift", [1, 0], 6), axes)
+  expect not fits(zeros("lift", [1, 0], each(0, 5, 7)), axes)
+  expect not fits(zeros("lift", [2], 2), axes)
+  expect not fits(zeros("lift", [], 1), axes)
+}

@@ -45,7 +45,7 @@ fn Job.new(file: TableFile) -> Job {
     for dimension, axis in table.axes { uses[axis].push(Use { table: at, dimension }) }
   }
 
-  Job { file, grids: file.tables.map(table => lookup.grid_of(file, table)), uses }
+  Job { file, grids: List.filled_by(file.tables.size, at => lookup.grid_of(file, at)), uses }
 }
 
 fn Job.search(self, order: Order, start: Lists) -> Plan {

@@ -107,8 +107,8 @@ test "own axes never do worse than shared ones" (seed: u64) {
 
 // Returns the file in which the users of one list have moved to another, and the first is gone.
 fn moved(original: TableFile, thinned: TableFile, from: Size, to: Size) -> TableFile {
-  var file = copy thinned
-  for at, edit table in file.tables {
+  var axes = copy thinned.axes, tables = copy thinned.tables
+  for at, edit table in tables {
     table.axes = table.axes.map(axis => if axis == from { to } else { axis })
     old_points = plain.points(original, original.tables[at])
     table.values = plain.points(thinned, table).map(point => {
@@ -118,8 +118,8 @@ fn moved(original: TableFile, thinned: TableFile, from: Size, to: Size) -> Table
     table.axes = table.axes.map(axis => Size(if axis > from { axis - 1 } else { axis }))
   }
 
-  _ = file.axes.remove(from)
-  file
+  _ = axes.remove(from)
+  TableFile { axes, tables, is_thinned: true }
 }
 
 test "no list is stored that another one could replace for free" (seed: u64) {
