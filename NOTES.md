@@ -31,6 +31,7 @@
   names. A table has 1 to 255 axes, which have different names too.
 - `pack` gives an axis or a table the most decimal places that any of its numbers has, counting a
   table's tolerance. It refuses a number that doesn't then fit in 32 bits.
-- The list of worst errors leaves out points that have none, and ties go to the point that's stored
-  first. The share of the tolerance is rounded up to a whole percent.
+- The list of worst errors leaves out points that have none. It goes by the exact errors, so two that
+  are shown alike may not be tied. Ties go to the point that's stored first. The share of the
+  tolerance is rounded up to a whole percent.
 - An output file that exists already is replaced.

@@ -1,6 +1,6 @@
 // Checks a thinned file against its original, in exact arithmetic, before it may be saved.
 import parallel
-import ./lookup { Grid, cell_volume, coordinates, grid_of, weighted_sum }
+import ./lookup { Fraction, Grid, cell_volume, coordinates, grid_of, weighted_sum }
 import ./tables { Axis, Table, TableFile }
 
 // Errors are counted in thousandths of a table's unit, and rounded away from zero.
@@ -13,8 +13,9 @@ pub type Broken = table_count | heading(table: Size) | axis(table: Size) | toler
 pub fn check(original: TableFile, thinned: TableFile) -> List<List<Int>> fails Broken {
   claim succeeds == keeps_promises(original, thinned)
   claim if succeeds {
-    result.size == original.tables.size
-      and every at in 0..result.size { are_errors_of(original, thinned, at, result[at]) }
+    result.size == original.tables.size and every at in 0..result.size {
+      are_errors_of(grid_of(original, at), grid_of(thinned, at), result[at])
+    }
   }
 
   if thinned.tables.size != original.tables.size { fail :table_count }
@@ -27,7 +28,9 @@ pub fn check(original: TableFile, thinned: TableFile) -> List<List<Int>> fails B
 fn check_table(original: TableFile, thinned: TableFile, at: Size) -> List<Int> fails Broken {
   require at < original.tables.size, at < thinned.tables.size
   claim succeeds == table_keeps_promises(original, thinned, at)
-  claim if succeeds { are_errors_of(original, thinned, at, result) }
+  claim if succeeds {
+    are_errors_of(grid_of(original, at), grid_of(thinned, at), result)
+  }
 
   table = original.tables[at]
   if not has_same_heading(table, thinned.tables[at]) { fail :heading(at) }
@@ -39,6 +42,12 @@ fn check_table(original: TableFile, thinned: TableFile, at: Size) -> List<Int> f
 
   errors = parallel.filled_by(before.values.size, index => error_at(before, after, index))
   limit = Int(table.tolerance) * steps_per_unit
+  prove every index in 0..errors.size {
+    (errors[index].abs() <= limit) == is_within(before, after, index, table.tolerance)
+  } by {
+    rounding_keeps_the_verdict(before, after, index, errors[index], table.tolerance)
+  }
+
   if errors.any(error => error.abs() > limit) { fail :tolerance(at) }
   errors
 }
@@ -62,13 +71,22 @@ fn check_axis(before: Axis, after: Axis) -> Bool {
 }
 
 // Returns the new table's value less the original's, at one of the original's grid points.
-fn error_at(before: Grid, after: Grid, index: Size) -> Int {
+pub fn exact_error(before: Grid, after: Grid, index: Size) -> Fraction {
+  require index < before.values.size
+  claim result.sum.value() == excess(before, after, index)
+  claim result.divisor.value() == volume_at(before, after, index) > 0
+
+  Fraction { sum, divisor } = after.value_at(lookup.point_at(before.axes, index))
+  Fraction { sum: sum.sub(divisor.mul_int(before.values[index])), divisor }
+}
+
+// Returns the same error as a whole number of steps.
+pub fn error_at(before: Grid, after: Grid, index: Size) -> Int {
   require index < before.values.size
   claim is_error_at(before, after, index, result)
 
-  value = after.value_at(lookup.point_at(before.axes, index))
-  difference = value.sum.sub(value.divisor.mul_int(before.values[index]))
-  error = difference.mul_int(steps_per_unit).div_rounded(value.divisor, :up)
+  exact = exact_error(before, after, index)
+  error = exact.sum.mul_int(steps_per_unit).div_rounded(exact.divisor, :up)
     else panic("a cell's volume is above zero")
   error.to_int() else panic("an interpolated value is between two 32-bit values")
 }
@@ -111,24 +129,42 @@ spec fn is_within(before: Grid, after: Grid, index: Int, tolerance: Int) -> Bool
       <= (value + tolerance) * volume
 }
 
-spec fn are_errors_of(original: TableFile, thinned: TableFile, at: Int, errors: [Int]) -> Bool {
-  if not (0 <= at < original.tables.size and at < thinned.tables.size) { return false }
-  before = grid_of(original, at)
-  after = grid_of(thinned, at)
+// The exact error at one of the original's grid points is this over `volume_at`.
+pub spec fn excess(before: Grid, after: Grid, index: Int) -> Int {
+  value = before.values.get(index) else return 0
+  weighted_sum(after, coordinates(before.axes, index), 0, 0)
+    - value * volume_at(before, after, index)
+}
+
+pub spec fn volume_at(before: Grid, after: Grid, index: Int) -> Int {
+  cell_volume(after, coordinates(before.axes, index), after.axes.size)
+}
+
+pub spec fn are_errors_of(before: Grid, after: Grid, errors: [Int]) -> Bool {
   errors.size == before.values.size
     and every index in 0..errors.size { is_error_at(before, after, index, errors[index]) }
 }
 
 // `error` is the exact error, rounded away from zero to a whole step.
-spec fn is_error_at(before: Grid, after: Grid, index: Int, error: Int) -> Bool {
-  value = before.values.get(index) else return false
-  point = coordinates(before.axes, index)
-  volume = cell_volume(after, point, after.axes.size)
-  exact = (weighted_sum(after, point, 0, 0) - value * volume) * steps_per_unit
+pub spec fn is_error_at(before: Grid, after: Grid, index: Int, error: Int) -> Bool {
+  volume = volume_at(before, after, index)
+  exact = excess(before, after, index) * steps_per_unit
   volume > 0
     and if exact < 0 {
       error * volume <= exact < (error + 1) * volume
     } else {
       (error - 1) * volume < exact <= error * volume
     }
+}
+
+// A tolerance is a whole number of steps, so a rounded error is within it just if the exact one is.
+proof fn rounding_keeps_the_verdict(
+  before: Grid,
+  after: Grid,
+  index: Int,
+  error: Int,
+  tolerance: u32,
+) {
+  require 0 <= index < before.values.size, is_error_at(before, after, index, error)
+  claim (error.abs() <= tolerance * steps_per_unit) == is_within(before, after, index, tolerance)
 }

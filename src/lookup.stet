@@ -36,7 +36,7 @@ pub spec fn coordinates(axes: [Axis], index: Int) -> [i32] {
 }
 
 // An interpolated value is this sum over this divisor. Each axis can add 32 bits to both.
-pub data Fraction { sum: Integer, divisor: Integer }
+pub data Fraction { sum: Integer, divisor: Integer } where divisor.sign() > 0
 
 // Returns the table's value at a point, which has to be within its axes.
 pub fn Grid.value_at(self, point: [i32]) -> Fraction {

@@ -91,6 +91,15 @@ test "thin writes the smaller file, and reports on it" with scenarios {
   })
 }
 
+test "thin lists the larger of two errors that are shown alike" with scenarios {
+  with_tool(() => {
+    scenarios.write_file("near.txt", "axis x 0 1 2 3000\ntable t over x within 5\n0 -1 -1 1")
+    expect run_command("pack near.txt near.aero").exit_code == 0
+    printed = run_command("thin near.aero out --worst 1").stdout
+    expect printed.ends_with("of tolerance\n    2        -1  0.001  +1.001           21%\n")
+  })
+}
+
 test "the reported sizes are those of the files" (seed: u64) with scenarios {
   original = binary.encode(samples.random_file(seed))
   with_tool(() => {

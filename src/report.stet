@@ -1,8 +1,9 @@
 // What the thin command tells its user.
 import unicode { Align }
-import ./audit
-import ./lookup
+import ./audit { are_errors_of }
+import ./lookup { Grid, grid_of }
 import ./numbers
+import ./ranking
 import ./tables { Table, TableFile }
 import ./text_form
 
@@ -14,6 +15,11 @@ pub fn size_line(written: Size, original: Size) -> Text {
 
 // Describes what became of each table. `errors` are those that the audit found.
 pub fn details(original: TableFile, thinned: TableFile, errors: [List<Int>], count: Size) -> Text {
+  proved require errors.size == original.tables.size == thinned.tables.size
+  proved require every at in 0..errors.size {
+    are_errors_of(grid_of(original, at), grid_of(thinned, at), errors[at])
+  }
+
   labels = text_form.labels(thinned.axes)
   var user_counts = List.filled(thinned.axes.size, 0)
   for table in thinned.tables {
@@ -31,7 +37,9 @@ pub fn details(original: TableFile, thinned: TableFile, errors: [List<Int>], cou
     })
 
     out.add(unicode.format_table(rows, [:left, :right]))
-    if count > 0 { out.add(worst_errors(original, before, errors[at], count)) }
+    if count > 0 {
+      out.add(worst_errors(before, grid_of(original, at), grid_of(thinned, at), errors[at], count))
+    }
   }
 
   out
@@ -46,11 +54,13 @@ fn sharing(user_count: Int) -> Text {
   if user_count == 1 { "its own axis" } else { "shared by {user_count} tables" }
 }
 
-fn worst_errors(original: TableFile, table: Table, errors: [Int], count: Size) -> Text {
-  indexes = worst(errors, count).filter(index => errors[index] != 0)
+fn worst_errors(table: Table, before: Grid, after: Grid, errors: [Int], count: Size) -> Text {
+  proved require are_errors_of(before, after, errors)
+
+  indexes = ranking.worst(before, after, errors, count)
   if indexes.is_empty() { return "  No errors: every original value is met exactly.\n" }
 
-  axes = table.axes.map(at => original.axes[at])
+  axes = before.axes
   titles: List<Text> = ["original", "new", "error", "of tolerance"]
   var rows: List<List<Text>> = [axes.map(axis => Text(axis.name)) + titles]
   for index in indexes {
@@ -73,21 +83,4 @@ fn error_cells(table: Table, original: i32, error: Int) -> List<Text> {
     "{if error > 0 { "+" } else { "" }}{numbers.show(error, places)}",
     "{percent}%",
   ]
-}
-
-// Returns the indexes of the `count` largest errors, largest first. Ties go to the earlier point.
-fn worst(errors: [Int], count: Size) -> List<Int> {
-  claim result.size == min(count, errors.size)
-  claim every index in result { 0 <= index < errors.size }
-  claim every i in 1..result.size { errors[result[i - 1]].abs() >= errors[result[i]].abs() }
-
-  // No point that's left out has a larger error than one that's listed.
-  claim every other in 0..errors.size {
-    result.has(other) or every index in result { errors[index].abs() >= errors[other].abs() }
-  }
-
-  var ranked = List.filled_by(errors.size, index => (-errors[index].abs(), index))
-  ranked.sort_by_int(entry => entry.0)
-
-  ranked.first_items(count).map(entry => entry.1)
 }

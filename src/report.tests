@@ -1,11 +1,7 @@
+import big { Integer }
 import ./plain
 import ./samples
 import ./thin
-
-test "the worst errors come first, whatever their sign, and ties go to the earlier point" {
-  expect worst([1, -5, 0, 5, 3], 3) == [1, 3, 4]
-  expect worst([0, 2], 9) == [1, 0]
-}
 
 test "shared axes and exact tables are described" {
   text = "axis x 0 1 2\ntable a over x within 0\n1 2 3\ntable b over x within 0.1\n0 0.1 0.1"
@@ -32,7 +28,7 @@ test "the printed points and errors are the plain version's worst" (seed: u64) {
   thinned = thin.thin(original)
   table = original.tables[0]
 
-  var rows = List<(Int, Text)>()
+  var rows = List<(Integer, Integer, Text)>()
   for index, point in plain.points(original, table) {
     (numerator, denominator) = plain.value_at(thinned, thinned.tables[0], point)
     difference = numerator.sub(denominator.mul_int(table.values[index]))
@@ -42,15 +38,13 @@ test "the printed points and errors are the plain version's worst" (seed: u64) {
     value = numbers.show(table.values[index], table.places)
     new_value = numbers.show(Int(table.values[index]) * 1000 + error, table.places + 3)
     if error != 0 {
-      rows.push((error.abs(), "{place.join(" ")} {value} {new_value} "))
+      rows.push((difference.abs(), denominator, "{place.join(" ")} {value} {new_value} "))
     }
   }
 
-  expected = rows.sorted_by(row => -row.0)
+  rows.sort_with((a, b) => a.0.mul(b.1).compare(b.0.mul(a.1)) > 0)
   report = details(original, thinned, audit.check(original, thinned), 4)
   printed = report.cut_text("\n\n").0.lines().filter(line => line.ends_with("%"))
-  expect printed.size == min(expected.size, 4)
-  for i, line in printed {
-    expect line.words().list().join(" ").starts_with(expected[i].1)
-  }
+  expect printed.size == min(rows.size, 4)
+  for i, line in printed { expect line.words().list().join(" ").starts_with(rows[i].2) }
 }
