@@ -7,7 +7,12 @@ import ./tables { Axis, Table, TableFile }
 pub const extra_places = 3
 pub const steps_per_unit = 1000
 
-pub type Broken = table_count | heading(table: Size) | axis(table: Size) | tolerance(table: Size)
+pub type Broken =
+  | table_count
+  | heading(table: Size)
+  | axis(table: Size)
+  | kept_value(table: Size)
+  | tolerance(table: Size)
 
 // Returns each table's error at each of its original grid points.
 pub fn check(original: TableFile, thinned: TableFile) -> List<List<Int>> fails Broken {
@@ -33,12 +38,14 @@ fn check_table(original: TableFile, thinned: TableFile, at: Size) -> List<Int> f
   }
 
   table = original.tables[at]
-  if not has_same_heading(table, thinned.tables[at]) { fail :heading(at) }
+  if not check_heading(table, thinned.tables[at]) { fail :heading(at) }
   before = grid_of(original, at)
   after = grid_of(thinned, at)
   for d, axis in before.axes {
     if not check_axis(axis, after.axes[d]) { fail :axis(at) }
   }
+
+  if not check_kept_values(before, after) { fail :kept_value(at) }
 
   errors = parallel.filled_by(before.values.size, index => error_at(before, after, index))
   limit = Int(table.tolerance) * steps_per_unit
@@ -52,7 +59,9 @@ fn check_table(original: TableFile, thinned: TableFile, at: Size) -> List<Int> f
   errors
 }
 
-fn has_same_heading(before: Table, after: Table) -> Bool {
+fn check_heading(before: Table, after: Table) -> Bool {
+  claim result == has_same_heading(before, after)
+
   after.name == before.name
     and after.places == before.places
     and after.tolerance == before.tolerance
@@ -60,14 +69,30 @@ fn has_same_heading(before: Table, after: Table) -> Bool {
 }
 
 fn check_axis(before: Axis, after: Axis) -> Bool {
-  claim result == keeps_required_values(before, after)
+  claim result == only_loses_spare_lines(before, after)
 
-  kept = Set.of(after.ticks)
+  (had, kept) = (Set.of(before.ticks), Set.of(after.ticks))
   after.name == before.name
     and after.places == before.places
     and after.ticks.first() == before.ticks.first()
     and after.ticks.last() == before.ticks.last()
     and before.ticks.all(tick => not tick.is_essential or kept.has(tick))
+    and after.ticks.all(tick => had.has(tick))
+}
+
+fn check_kept_values(before: Grid, after: Grid) -> Bool {
+  claim result == keeps_values(before, after)
+
+  verdicts = parallel.filled_by(after.values.size, index => check_kept_value(before, after, index))
+  verdicts.all(is_same => is_same)
+}
+
+fn check_kept_value(before: Grid, after: Grid, index: Size) -> Bool {
+  require index < after.values.size
+  claim result == is_original_value(before, after, index)
+
+  was = lookup.index_at(before.axes, lookup.point_at(after.axes, index)) else return false
+  before.values[was] == after.values[index]
 }
 
 // Returns the new table's value less the original's, at one of the original's grid points.
@@ -103,19 +128,41 @@ spec fn table_keeps_promises(original: TableFile, thinned: TableFile, at: Int) -
   after = grid_of(thinned, at)
   has_same_heading(table, new_table)
     and after.axes.size == before.axes.size
-    and (every d in 0..before.axes.size { keeps_required_values(before.axes[d], after.axes[d]) })
+    and (every d in 0..before.axes.size { only_loses_spare_lines(before.axes[d], after.axes[d]) })
+    and keeps_values(before, after)
     and every index in 0..before.values.size { is_within(before, after, index, table.tolerance) }
 }
 
-// The axis means the same, and still has its ends and its essential values.
-spec fn keeps_required_values(before: Axis, after: Axis) -> Bool {
+spec fn has_same_heading(before: Table, after: Table) -> Bool {
+  after.name == before.name
+    and after.places == before.places
+    and after.tolerance == before.tolerance
+    and after.axes.size == before.axes.size
+}
+
+// The axis means the same, has gained no value or mark, and still has its ends and its essential
+// values.
+spec fn only_loses_spare_lines(before: Axis, after: Axis) -> Bool {
   after.name == before.name
     and after.places == before.places
     and after.ticks.first() == before.ticks.first()
     and after.ticks.last() == before.ticks.last()
+    and (every tick in after.ticks { before.ticks.has(tick) })
     and every tick in before.ticks {
       if tick.is_essential { after.ticks.has(tick) }
     }
+}
+
+spec fn keeps_values(before: Grid, after: Grid) -> Bool {
+  every index in 0..after.values.size { is_original_value(before, after, index) }
+}
+
+// The original has this grid point of the new table, with the same value.
+spec fn is_original_value(before: Grid, after: Grid, index: Int) -> Bool {
+  any was, value in before.values {
+    coordinates(before.axes, was) == coordinates(after.axes, index)
+      and after.values.get(index) == value
+  }
 }
 
 // The new value is within the tolerance of the original. Both sides are multiplied by the volume.

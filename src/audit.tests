@@ -6,11 +6,33 @@ fn check_texts(original: Str, thinned: Str) -> List<List<Int>> {
 
 const bent = "axis v 0 1 3\ntable t over v within 1\n0 2 3"
 
+// Checks the removal of the middle line from a table with these three values.
+fn check_ends(first: Int, middle: Int, last: Int) -> List<List<Int>> {
+  heading = "table t over v within 1\n"
+  check_texts(
+    "axis v 0 1 3\n{heading}{first} {middle} {last}",
+    "axis v 0 3\n{heading}{first} {last}",
+  )
+}
+
 test "an error may reach the tolerance, but not pass it" {
-  expect check_texts(bent, "axis v 0 3\ntable t over v within 1\n0 3") == [[0, -1000, 0]]
-  expect check_texts(bent, "axis v 0 3\ntable t over v within 1\n0 4") == [[0, -667, 1000]]
-  expect check_texts(bent, "axis v 0 3\ntable t over v within 1\n0 2") fails Broken.tolerance(0)
-  expect check_texts(bent, "axis v 0 3\ntable t over v within 1\n2 3") fails Broken.tolerance(0)
+  expect check_ends(0, 2, 3) == [[0, -1000, 0]]
+  expect check_ends(0, 0, 3) == [[0, 1000, 0]]
+  expect check_ends(0, 2, 4) == [[0, -667, 0]]
+  expect check_ends(0, 2, 2) fails Broken.tolerance(0)
+  expect check_ends(0, 0, 4) fails Broken.tolerance(0)
+}
+
+test "a kept value can't change, even within its tolerance" {
+  values = each("0 4", "1 3", "0 2", "2 3")
+  expect check_texts(bent, "axis v 0 3\ntable t over v within 1\n{values}") fails Broken.kept_value(
+    0
+  )
+}
+
+test "an axis can't gain a value or an essential mark" {
+  ticks = each("0 2 3", "0 1! 3")
+  expect check_texts(bent, "axis v {ticks}\ntable t over v within 1\n0 2 3") fails Broken.axis(0)
 }
 
 test "an error far too small for a float is still an error" {

@@ -1,7 +1,7 @@
 // Exact straight-line interpolation in a table. This is the judge of a thinned table, so it shares
 // no arithmetic with the search that proposes one.
 import big { Integer }
-import ./tables { Axis, TableFile, Tick }
+import ./tables { Axis, TableFile, Tick, grid_size }
 
 // A table's values, with the axes that it uses.
 pub data Grid { axes: List<Axis>, values: List<i32> } where tables.point_count(axes) == values.size
@@ -28,8 +28,31 @@ pub fn point_at(axes: [Axis], index: Int) -> List<i32> {
   point
 }
 
+// Returns the index at which a point's value is stored, or none if it isn't a grid point.
+pub fn index_at(axes: [Axis], point: [i32]) -> Int? {
+  claim if result is some(index) {
+    0 <= index < grid_size(axes) and coordinates(axes, index) == point
+  }
+
+  claim every index in 0..grid_size(axes) {
+    if coordinates(axes, index) == point { result == index }
+  }
+
+  if point.size != axes.size { return none }
+  last = axes.last() else return 0
+  x = point[point.size - 1]
+  row = try index_at(axes[..axes.size - 1], point[..point.size - 1])
+  line = find_line(last, x)
+  proof finds_its_own_line(last)
+
+  if line < 0 or last.ticks[line].value != x { return none }
+  row * last.ticks.size + line
+}
+
 // The last axis changes fastest, so an index is a number whose digits are positions on the axes.
 pub spec fn coordinates(axes: [Axis], index: Int) -> [i32] {
+  claim if index >= 0 { result.size == axes.size }
+
   last = axes.last() else return []
   tick = last.ticks.get(index % last.ticks.size) else return []
   coordinates(axes[..axes.size - 1], index / last.ticks.size) + [tick.value]
@@ -108,4 +131,8 @@ pub spec fn cell_volume(grid: Grid, point: [i32], count: Int) -> Int {
   if low.value == x { return cell_volume(grid, point, count - 1) }
   high = axis.ticks.get(line + 1) else return 0
   cell_volume(grid, point, count - 1) * (high.value - low.value)
+}
+
+proof fn finds_its_own_line(axis: Axis) {
+  claim every line, tick in axis.ticks { line_at_or_below(axis.ticks, tick.value) == line }
 }

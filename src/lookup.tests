@@ -13,6 +13,8 @@ test "a point in a cell, worked by hand" {
   corner = grid.value_at([4, 23])
   expect corner.sum.to_int() == 200 and corner.divisor.to_int() == 1
   expect point_at(axes, 4) == [4, 20]
+  expect index_at(axes, [4, 20]) == 4
+  expect index_at(axes, [4, each(9, 21, 24)]) is none
 }
 
 test "points and values match the plain version" (seed: u64) {
