@@ -9,6 +9,7 @@
 //   name   u8 size, and that many bytes of UTF-8
 import crc
 import cursor { Cursor }
+import ./layout
 import ./tables { Axis, Builder, Misfit, Name, Places, Table, TableFile, Tick }
 
 const magic = "AERO"
@@ -36,6 +37,8 @@ pub fn file_size(file: TableFile) -> Int {
 }
 
 pub fn encode(file: TableFile) -> List<u8> {
+  claim result == layout.file_bytes(file)
+
   // The sizes that thinning weighs are the real ones.
   claim result.size == file_size(file)
 
@@ -43,7 +46,10 @@ pub fn encode(file: TableFile) -> List<u8> {
   out.extend([u8(version), u8(file.is_thinned)])
   out.put_le32(u32(file.axes.size))
   out.put_le32(u32(file.tables.size))
+  spec header = layout.header_bytes(file.is_thinned, file.axes.size, file.tables.size)
   for at, axis in file.axes {
+    invariant out == header + file.axes[..at].flat_map(layout.axis_bytes)
+
     // The axes follow the 14 bytes of the header.
     invariant out.size == 14 + file.axes[..at].sum(done => axis_size(done.name, done.ticks.size))
 
@@ -52,6 +58,11 @@ pub fn encode(file: TableFile) -> List<u8> {
 
   spec tables_start = out.size
   for at, table in file.tables {
+    invariant out
+      == header
+        + file.axes.flat_map(layout.axis_bytes)
+        + file.tables[..at].flat_map(layout.table_bytes)
+
     // The tables follow the axes.
     invariant out.size == tables_start + file.tables[..at].sum(done => table_size(done))
 
@@ -63,22 +74,31 @@ pub fn encode(file: TableFile) -> List<u8> {
 }
 
 fn put_axis(edit out: List<u8>, axis: Axis) {
+  claim out == old out + layout.axis_bytes(axis)
   claim out.size == old out.size + axis_size(axis.name, axis.ticks.size)
 
   put_name(edit out, axis.name)
   out.push(u8(axis.places))
   out.put_le32(u32(axis.ticks.size))
-  for tick in axis.ticks { out.put_le32(u32.wrap(tick.value)) }
+  put_values(edit out, axis.ticks.map(tick => tick.value))
+  out.extend(marks_of(axis.ticks))
+}
 
-  var marks = List.filled(axis.ticks.size.ceil_div(8), u8(0))
-  for i, tick in axis.ticks {
-    if tick.is_essential { marks[i / 8] |= u8(1) << (i % 8) }
-  }
+fn marks_of(ticks: [Tick]) -> List<u8> {
+  claim result == layout.mark_bytes(ticks)
 
-  out.extend(marks)
+  List.filled_by(ticks.size.ceil_div(8), at => {
+    var marks: u8 = 0
+    for bit in 0..8 {
+      if ticks.get(8 * at + bit) is some(tick) and tick.is_essential { marks |= u8(1) << bit }
+    }
+
+    marks
+  })
 }
 
 fn put_table(edit out: List<u8>, table: Table) {
+  claim out == old out + layout.table_bytes(table)
   claim out.size == old out.size + table_size(table)
 
   put_name(edit out, table.name)
@@ -86,10 +106,19 @@ fn put_table(edit out: List<u8>, table: Table) {
   out.put_le32(table.tolerance)
   out.push(u8(table.axes.size))
   for at in table.axes { out.put_le32(u32(at)) }
-  for value in table.values { out.put_le32(u32.wrap(value)) }
+  put_values(edit out, table.values)
+}
+
+fn put_values(edit out: List<u8>, values: [i32]) {
+  claim out == old out + layout.value_bytes(values)
+  claim out.size == old out.size + value_bytes * values.size
+
+  for value in values { out.put_le32(u32.wrap(value)) }
 }
 
 fn put_name(edit out: List<u8>, name: Name) {
+  claim out == old out + layout.name_bytes(name)
+
   out.push(u8(name.size))
   out.extend(name)
 }

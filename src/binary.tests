@@ -1,4 +1,6 @@
+import codec
 import ./samples
+import ./text_form
 
 fn small_file() -> TableFile {
   lift = Table { name: "cl", places: 2, tolerance: 5, axes: [0], values: [258, -1] }
@@ -26,6 +28,39 @@ test "the layout, worked by hand" {
   expected.put_le32(crc.crc32(0, expected))
   expect encode(small_file()) == expected
   expect decode(expected) == small_file()
+}
+
+test "a layout with several axes and tables, worked by hand" {
+  text = """
+    thinned
+    axis α -214748364.8! -25.6! -0.1 0 0.1 0.2 25.5 25.6! 1690906.0 214748364.7!
+    axis x 5 6
+    axis y 0.000000001 0.000000002 0.000000003!
+    table t over y x within 4294967.037
+      0.011 0.012
+      0.021 0.022
+      0.031 -0.032
+    table cd over x within 0
+      7 8
+    """
+
+  hex: List<Text> = [
+    "4145524f 01 01 03000000 02000000",  // thinned, with 3 axes and 2 tables
+    "02 ceb1 01 0a000000",               // α has 1 place and 10 values
+    "00000080 00ffffff ffffffff 00000000 01000000",
+    "02000000 ff000000 00010000 04030201 ffffff7f",
+    "83 02",  // the 1st, 2nd, 8th and 10th are essential
+    "01 78 00 02000000 05000000 06000000 00",  // x
+    "01 79 09 03000000 01000000 02000000 03000000 04",  // y
+    "01 74 03 fdfeffff 02 02000000 01000000",  // t, over y and x
+    "0b000000 0c000000 15000000 16000000 1f000000 e0ffffff",  // x changes fastest
+    "02 6364 00 00000000 01 01000000 07000000 08000000",  // cd, over x
+    "d843fee7",  // the CRC, from zlib
+  ]
+
+  bytes = codec.from_hex(hex.join("").replace(" ", "")) else panic("it's all hex")
+  expect encode(text_form.parse(text)) == bytes
+  expect decode(bytes) == text_form.parse(text)
 }
 
 test "decoding undoes encoding" (seed: u64, is_thinned: Bool) {
