@@ -124,24 +124,37 @@ fn put_name(edit out: List<u8>, name: Name) {
 }
 
 pub fn decode(bytes: [u8]) -> TableFile fails Damaged {
+  claim if succeeds { bytes == layout.file_bytes(result) }
+
   if not bytes.starts_with(magic) { fail damaged(0, "this isn't a binary table file") }
   read_file(bytes) catch cursor.Error(e) { fail damaged(e.offset, "the file ends too soon") }
 }
 
 fn read_file(bytes: [u8]) -> TableFile {
+  proved require bytes.starts_with(magic)
+  claim if succeeds { bytes == layout.file_bytes(result) }
+
   var input = cursor.new(bytes), builder = Builder.new()
   _ = input.bytes(magic.size)
   if input.u8() != version { fail damaged(4, "only version {version} can be read") }
   thinned = input.u8()
   if thinned > 1 { fail damaged(5, "the thinned flag isn't 0 or 1") }
-  axis_count = input.le32()
-  table_count = input.le32()
+  axis_count = read_word(edit input)
+  table_count = read_word(edit input)
+  spec header = layout.header_bytes(thinned == 1, axis_count, table_count)
+  prove bytes == header + input.rest
 
-  for _ in 0..axis_count { _ = builder.add_axis(read_axis(edit input)) }
-  for _ in 0..table_count { read_table(edit input, edit builder) }
+  read_axes(edit input, edit builder, axis_count)
+  read_tables(edit input, edit builder, table_count)
 
   end = input.position()
-  if input.le32() != crc.crc32(0, bytes[..end]) { fail damaged(end, "the checksum doesn't match") }
+  spec body =
+    header + builder.axes.flat_map(layout.axis_bytes) + builder.tables.flat_map(layout.table_bytes)
+  prove bytes[..end] == body
+  if read_word(edit input) != crc.crc32(0, bytes[..end]) {
+    fail damaged(end, "the checksum doesn't match")
+  }
+
   if not input.is_at_end() {
     fail damaged(input.position(), "there's data after the checksum")
   }
@@ -149,11 +162,44 @@ fn read_file(bytes: [u8]) -> TableFile {
   builder.finish(thinned == 1)
 }
 
+fn read_axes(edit input: Cursor, edit builder: Builder, count: u32) {
+  proved require builder.axes.is_empty()
+  claim builder.tables == old builder.tables
+  claim if succeeds {
+    builder.axes.size == count
+      and old input.rest == builder.axes.flat_map(layout.axis_bytes) + input.rest
+  }
+
+  for done in 0..count {
+    invariant builder.axes.size == done
+
+    _ = builder.add_axis(read_axis(edit input))
+  }
+}
+
+fn read_tables(edit input: Cursor, edit builder: Builder, count: u32) {
+  proved require builder.tables.is_empty()
+  claim builder.axes == old builder.axes
+  claim if succeeds {
+    builder.tables.size == count
+      and old input.rest == builder.tables.flat_map(layout.table_bytes) + input.rest
+  }
+
+  for done in 0..count {
+    invariant builder.tables.size == done
+
+    read_table(edit input, edit builder)
+  }
+}
+
 fn read_axis(edit input: Cursor) -> Axis {
+  claim if succeeds { old input.rest == layout.axis_bytes(result) + input.rest }
+
   start = input.position()
   name = read_name(edit input)
   places = read_places(edit input)
-  values = read_values(edit input, input.le32())
+  count = read_word(edit input)
+  values = read_values(edit input, count)
   marks = input.bytes(values.size.ceil_div(8))
   ticks = List.filled_by(values.size, i => Tick {
     value: values[i],
@@ -161,7 +207,7 @@ fn read_axis(edit input: Cursor) -> Axis {
   })
 
   if not tables.is_rising(ticks) { fail damaged(start, "axis {name} is empty, or doesn't rise") }
-  if marks.sum(mark => mark.count_ones()) != ticks.count(tick => tick.is_essential) {
+  if marks != marks_of(ticks) {
     fail damaged(start, "axis {name} marks a value that it doesn't have")
   }
 
@@ -169,12 +215,18 @@ fn read_axis(edit input: Cursor) -> Axis {
 }
 
 fn read_table(edit input: Cursor, edit builder: Builder) {
+  claim builder.axes == old builder.axes
+  claim if succeeds {
+    builder.tables.last() is some(table)
+      and builder.tables == old builder.tables + [table]
+      and old input.rest == layout.table_bytes(table) + input.rest
+  }
+
   start = input.position()
   name = read_name(edit input)
   places = read_places(edit input)
-  tolerance = input.le32()
-  var axes = List<Size>()
-  for _ in 0..input.u8() { axes.push(input.le32()) }
+  tolerance = read_word(edit input)
+  axes = read_positions(edit input)
 
   {
     values = read_values(edit input, builder.value_count(axes))
@@ -184,20 +236,66 @@ fn read_table(edit input: Cursor, edit builder: Builder) {
   }
 }
 
+fn read_positions(edit input: Cursor) -> List<Size> {
+  claim if succeeds {
+    old input.rest
+      == [layout.byte(result.size)] + result.flat_map(at => layout.word(at)) + input.rest
+  }
+
+  count = input.u8()
+  var positions = List<Size>()
+  for done in 0..count {
+    invariant positions.size == done
+    invariant old input.rest == [count] + positions.flat_map(at => layout.word(at)) + input.rest
+
+    positions.push(read_word(edit input))
+  }
+
+  positions
+}
+
 fn read_name(edit input: Cursor) -> Name {
+  claim if succeeds { old input.rest == layout.name_bytes(result) + input.rest }
+
   start = input.position()
   text = input.bytes(input.u8()).utf8() else fail damaged(start, "a name isn't UTF-8")
   Name.of(text) else fail damaged(start, "a name isn't one word without / or #")
 }
 
 fn read_places(edit input: Cursor) -> Places {
+  claim if succeeds { old input.rest == [layout.byte(result)] + input.rest }
+
   start = input.position()
   Places.of(input.u8()) else fail damaged(start, "more than {tables.max_places} decimal places")
 }
 
+fn read_word(edit input: Cursor) -> u32 {
+  claim if succeeds { old input.rest == layout.word(result) + input.rest }
+
+  input.le32()
+}
+
 // The bytes are found before any memory is taken, so a false count costs nothing.
 fn read_values(edit input: Cursor, count: Size) -> List<i32> {
-  input.bytes(count * value_bytes).load_le32s(bits => i32.wrap(bits))
+  claim if succeeds {
+    result.size == count and old input.rest == layout.value_bytes(result) + input.rest
+  }
+
+  bytes = input.bytes(count * value_bytes)
+  values = bytes.load_le32s(bits => i32.wrap(bits))
+  proof loads_are_words(bytes, values)
+  values
 }
 
 fn damaged(offset: Size, take problem: Text) -> Damaged { Damaged { offset, problem } }
+
+proof fn loads_are_words(bytes: [u8], values: [i32]) {
+  require bytes.size == 4 * values.size
+  require every i, value in values { value == i32.wrap(bytes.load_le32(4 * i)) }
+  claim bytes == layout.value_bytes(values)
+
+  if values.last() is some(last) {
+    end = bytes.size - 4
+    loads_are_words(bytes[..end], values[..values.size - 1])
+  }
+}

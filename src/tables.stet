@@ -97,7 +97,11 @@ pub spec fn grid_size(axes: [Axis]) -> Int {
 }
 
 // Builds a file from outside data, and refuses each table that doesn't fit what came before it.
-pub type Builder { axes: List<Axis> = [], tables: List<Table> = [], names: Set<Text> = Set() }
+pub type Builder {
+  pub readonly axes: List<Axis> = [],
+  pub readonly tables: List<Table> = [],
+  names: Set<Text> = Set(),
+}
 
 pub fn Builder.new() -> Builder { Builder {} }
 
