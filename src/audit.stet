@@ -1,5 +1,7 @@
 // Checks a thinned file against its original, in exact arithmetic, before it may be saved.
 import parallel
+import ./binary
+import ./layout
 import ./lookup { Fraction, Grid, cell_volume, coordinates, grid_of, weighted_sum }
 import ./tables { Axis, Table, TableFile }
 
@@ -9,6 +11,9 @@ pub const steps_per_unit = 1000
 
 pub type Broken =
   | table_count
+  | lists
+  | larger
+  | unmarked
   | heading(table: Size)
   | axis(table: Size)
   | kept_value(table: Size)
@@ -27,6 +32,9 @@ pub fn check(original: TableFile, thinned: TableFile) -> List<List<Int>> fails B
   var errors = List<List<Int>>()
   for at in 0..original.tables.size { errors.push(check_table(original, thinned, at)) }
 
+  if not check_lists(original, thinned) { fail :lists }
+  if binary.file_size(thinned) > binary.file_size(original) { fail :larger }
+  if not thinned.is_thinned { fail :unmarked }
   errors
 }
 
@@ -95,6 +103,53 @@ fn check_kept_value(before: Grid, after: Grid, index: Size) -> Bool {
   before.values[was] == after.values[index]
 }
 
+fn check_lists(original: TableFile, thinned: TableFile) -> Bool {
+  claim result == keeps_lists(original, thinned)
+
+  (before, after) = (uses_in(original), uses_in(thinned))
+  if after.size != before.size or thinned.axes.size < original.axes.size { return false }
+
+  (was_used, is_used) = (Set.of(before), Set.of(after))
+  for at, axis in thinned.axes {
+    invariant every done in 0..at {
+      is_accounted_for(original.axes, thinned.axes[done], done, before, after)
+    }
+
+    is_good = if at < original.axes.size and not was_used.has(at) {
+      axis == original.axes[at] and not is_used.has(at)
+    } else {
+      is_used.has(at)
+    }
+
+    if not is_good { return false }
+  }
+
+  (every use, at in after { at == before[use] or at >= original.axes.size })
+    and check_sharing(before, after)
+}
+
+fn uses_in(file: TableFile) -> List<Size> {
+  claim result == axis_uses(file)
+
+  file.tables.flat_map(table => table.axes)
+}
+
+fn check_sharing(before: [Size], after: [Size]) -> Bool {
+  require before.size == after.size
+  claim result == adds_no_sharing(before, after)
+
+  var sources = Map<Size, Size>()
+  for use, at in after {
+    invariant every done in 0..use { sources.get(after[done]) == before[done] }
+    invariant every list, _ in sources { after[..use].has(list) }
+
+    if sources.get(at) is some(source) and source != before[use] { return false }
+    sources[at] = before[use]
+  }
+
+  true
+}
+
 // Returns the new table's value less the original's, at one of the original's grid points.
 pub fn exact_error(before: Grid, after: Grid, index: Size) -> Fraction {
   require index < before.values.size
@@ -118,7 +173,49 @@ pub fn error_at(before: Grid, after: Grid, index: Size) -> Int {
 
 pub spec fn keeps_promises(original: TableFile, thinned: TableFile) -> Bool {
   thinned.tables.size == original.tables.size
-    and every at in 0..original.tables.size { table_keeps_promises(original, thinned, at) }
+    and (every at in 0..original.tables.size { table_keeps_promises(original, thinned, at) })
+    and keeps_lists(original, thinned)
+    and layout.file_bytes(thinned).size <= layout.file_bytes(original).size
+    and thinned.is_thinned
+}
+
+// A table either stays on its axis or moves to a new list, after the original axes.
+spec fn keeps_lists(original: TableFile, thinned: TableFile) -> Bool {
+  (before, after) = (axis_uses(original), axis_uses(thinned))
+  after.size == before.size
+    and thinned.axes.size >= original.axes.size
+    and (every at, axis in thinned.axes {
+      is_accounted_for(original.axes, axis, at, before, after)
+    })
+    and (every use, at in after { at == before[use] or at >= original.axes.size })
+    and adds_no_sharing(before, after)
+}
+
+// An axis that no table used is as it was, and every other list is in use.
+spec fn is_accounted_for(
+  old_axes: [Axis],
+  axis: Axis,
+  at: Int,
+  before: [Size],
+  after: [Size],
+) -> Bool {
+  if old_axes.get(at) is some(old_axis) and not before.has(at) {
+    axis == old_axis and not after.has(at)
+  } else {
+    after.has(at)
+  }
+}
+
+// The position in the file of each axis of each table.
+spec fn axis_uses(file: TableFile) -> List<Size> { file.tables.flat_map(table => table.axes) }
+
+// Tables share a list only if they began on the same axis.
+spec fn adds_no_sharing(before: [Size], after: [Size]) -> Bool {
+  every i, a in after {
+    every j, b in after {
+      if a == b { before.get(i) == before.get(j) }
+    }
+  }
 }
 
 spec fn table_keeps_promises(original: TableFile, thinned: TableFile, at: Int) -> Bool {

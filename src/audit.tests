@@ -1,7 +1,7 @@
 import ./text_form
 
 fn check_texts(original: Str, thinned: Str) -> List<List<Int>> {
-  check(text_form.parse(original), text_form.parse(thinned))
+  check(text_form.parse(original), text_form.parse("thinned\n{thinned}"))
 }
 
 const bent = "axis v 0 1 3\ntable t over v within 1\n0 2 3"
@@ -62,4 +62,51 @@ test "no table may be lost, renamed or given another tolerance or scale" {
   table =
     each("u over v within 1\n0 2 3", "t over v within 2\n0 2 3", "t over v within .1\n0 .2 .3")
   expect check_texts(bent, "axis v 0 1 3\ntable {table}") fails Broken.heading(0)
+}
+
+test "the new file has to have the thinned mark" {
+  expect check_texts(bent, bent) == [[0, 0, 0]]
+  expect check(text_form.parse(bent), text_form.parse(bent)) fails Broken.unmarked
+}
+
+// A table of zeros, over an axis that has this many values.
+fn flat(name: Str, axis: Str, count: Int) -> Text {
+  "table {name} over {axis} within 0\n{"0 ".repeat(count)}\n"
+}
+
+test "the new file may be as large as the original, but no larger" {
+  // A list of two values takes 16 bytes, and each value that b gives up saves 4.
+  count = each(5, 6)
+  start = "axis v {List.filled_by(count - 1, i => "{i}").join(" ")} 9\n"
+  original = start + flat("a", "v", count) + flat("b", "v", count)
+  thinned = start + "axis v/2 0 9\n" + flat("a", "v", count) + flat("b", "v/2", 2)
+  if count == 6 {
+    expect check_texts(original, thinned) succeeds
+  } else {
+    expect check_texts(original, thinned) fails Broken.larger
+  }
+}
+
+test "an axis that no table uses can't be changed, lost or added" {
+  original = "axis v 0 1 2 3 4 5 6\naxis spare 1 2 3\n" + flat("a", "v", 7)
+  start = "axis v 0 6\n" + flat("a", "v", 2)
+  expect check_texts(original, start + "axis spare 1 2 3") succeeds
+
+  rest = each("", "axis spare 1 3", "axis spare 1 2 3\naxis v/2 0 6")
+  expect check_texts(original, start + rest) fails Broken.lists
+}
+
+test "tables that began on different axes can't share a list, even if those are alike" {
+  ticks = "0 1 2 3 4 5 6"
+  original = "axis v {ticks}\naxis v/2 {ticks}\n"
+    + flat("a", "v", 7)
+    + flat("b", "v/2", 7)
+    + flat("c", "v", 7)
+    + flat("d", "v/2", 7)
+  start = "axis v 0 6\naxis v/2 0 6\naxis v/3 0 6\n" + flat("a", "v", 2) + flat("b", "v/2", 2)
+  expect check_texts(original, start + flat("c", "v/3", 2) + flat("d", "v/2", 2)) succeeds
+  expect check_texts(
+    original,
+    start + flat("c", "v/3", 2) + flat("d", each("v", "v/3"), 2),
+  ) fails Broken.lists
 }

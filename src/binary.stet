@@ -7,6 +7,8 @@
 //   table  name, u8 decimal places, u32 tolerance, u8 axis count, a u32 position for each axis, and
 //          an i32 for each grid point, with the last axis changing fastest
 //   name   u8 size, and that many bytes of UTF-8
+part proofs/binary
+
 import crc
 import cursor { Cursor }
 import ./layout
@@ -28,10 +30,18 @@ pub fn axis_size(name: Name, count: Size) -> Int {
 }
 
 fn table_size(table: Table) -> Int {
+  claim result == layout.table_bytes(table).size
+
+  proof four_bytes_for_each_position(table.axes)
+  proof four_bytes_for_each_value(table.values)
   7 + table.name.size + 4 * table.axes.size + value_bytes * table.values.size
 }
 
 pub fn file_size(file: TableFile) -> Int {
+  claim result == layout.file_bytes(file).size
+
+  proof axes_add_up(file.axes)
+  proof tables_add_up(file.tables)
   axes = file.axes.sum(axis => axis_size(axis.name, axis.ticks.size))
   18 + axes + file.tables.sum(table => table_size(table))
 }
@@ -50,21 +60,14 @@ pub fn encode(file: TableFile) -> List<u8> {
   for at, axis in file.axes {
     invariant out == header + file.axes[..at].flat_map(layout.axis_bytes)
 
-    // The axes follow the 14 bytes of the header.
-    invariant out.size == 14 + file.axes[..at].sum(done => axis_size(done.name, done.ticks.size))
-
     put_axis(edit out, axis)
   }
 
-  spec tables_start = out.size
   for at, table in file.tables {
     invariant out
       == header
         + file.axes.flat_map(layout.axis_bytes)
         + file.tables[..at].flat_map(layout.table_bytes)
-
-    // The tables follow the axes.
-    invariant out.size == tables_start + file.tables[..at].sum(done => table_size(done))
 
     put_table(edit out, table)
   }
@@ -75,7 +78,6 @@ pub fn encode(file: TableFile) -> List<u8> {
 
 fn put_axis(edit out: List<u8>, axis: Axis) {
   claim out == old out + layout.axis_bytes(axis)
-  claim out.size == old out.size + axis_size(axis.name, axis.ticks.size)
 
   put_name(edit out, axis.name)
   out.push(u8(axis.places))
@@ -99,7 +101,6 @@ fn marks_of(ticks: [Tick]) -> List<u8> {
 
 fn put_table(edit out: List<u8>, table: Table) {
   claim out == old out + layout.table_bytes(table)
-  claim out.size == old out.size + table_size(table)
 
   put_name(edit out, table.name)
   out.push(u8(table.places))
@@ -111,7 +112,6 @@ fn put_table(edit out: List<u8>, table: Table) {
 
 fn put_values(edit out: List<u8>, values: [i32]) {
   claim out == old out + layout.value_bytes(values)
-  claim out.size == old out.size + value_bytes * values.size
 
   for value in values { out.put_le32(u32.wrap(value)) }
 }
@@ -288,14 +288,3 @@ fn read_values(edit input: Cursor, count: Size) -> List<i32> {
 }
 
 fn damaged(offset: Size, take problem: Text) -> Damaged { Damaged { offset, problem } }
-
-proof fn loads_are_words(bytes: [u8], values: [i32]) {
-  require bytes.size == 4 * values.size
-  require every i, value in values { value == i32.wrap(bytes.load_le32(4 * i)) }
-  claim bytes == layout.value_bytes(values)
-
-  if values.last() is some(last) {
-    end = bytes.size - 4
-    loads_are_words(bytes[..end], values[..values.size - 1])
-  }
-}
