@@ -105,9 +105,22 @@ fn put_table(edit out: List<u8>, table: Table) {
   put_name(edit out, table.name)
   out.push(u8(table.places))
   out.put_le32(table.tolerance)
-  out.push(u8(table.axes.size))
-  for at in table.axes { out.put_le32(u32(at)) }
+  put_positions(edit out, table.axes)
   put_values(edit out, table.values)
+}
+
+fn put_positions(edit out: List<u8>, positions: [Size]) {
+  claim out == old out + layout.position_bytes(positions)
+
+  out.push(u8(positions.size))
+  for done, at in positions {
+    invariant out
+      == old out
+        + [layout.byte(positions.size)]
+        + positions[..done].flat_map(each => layout.word(each))
+
+    out.put_le32(u32(at))
+  }
 }
 
 fn put_values(edit out: List<u8>, values: [i32]) {
@@ -237,10 +250,7 @@ fn read_table(edit input: Cursor, edit builder: Builder) {
 }
 
 fn read_positions(edit input: Cursor) -> List<Size> {
-  claim if succeeds {
-    old input.rest
-      == [layout.byte(result.size)] + result.flat_map(at => layout.word(at)) + input.rest
-  }
+  claim if succeeds { old input.rest == layout.position_bytes(result) + input.rest }
 
   count = input.u8()
   var positions = List<Size>()

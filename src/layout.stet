@@ -49,9 +49,12 @@ pub spec fn table_bytes(table: Table) -> List<u8> {
   name_bytes(table.name)
     + [byte(table.places)]
     + word(table.tolerance)
-    + [byte(table.axes.size)]
-    + table.axes.flat_map(at => word(at))
+    + position_bytes(table.axes)
     + value_bytes(table.values)
+}
+
+pub spec fn position_bytes(positions: [Size]) -> List<u8> {
+  [byte(positions.size)] + positions.flat_map(at => word(at))
 }
 
 pub spec fn name_bytes(name: Str) -> List<u8> { [byte(name.size)] + name.bytes }
