@@ -32,6 +32,9 @@ pub fn check(original: TableFile, thinned: TableFile) -> List<List<Int>> fails B
   var errors = List<List<Int>>()
   for at in 0..original.tables.size { errors.push(check_table(original, thinned, at)) }
 
+  // This is stated apart to keep the proof quick.
+  prove every at in 0..original.tables.size { table_keeps_promises(original, thinned, at) }
+
   if not check_lists(original, thinned) { fail :lists }
   if binary.file_size(thinned) > binary.file_size(original) { fail :larger }
   if not thinned.is_thinned { fail :unmarked }

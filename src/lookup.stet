@@ -10,6 +10,7 @@ pub data Grid { axes: List<Axis>, values: List<i32> } where tables.point_count(a
 pub fn grid_of(file: TableFile, at: Size) -> Grid {
   require at < file.tables.size
   claim never panics
+  claim terminates
   claim result.values == file.tables[at].values and result.axes.size == file.tables[at].axes.size
   claim every d, axis in file.tables[at].axes { result.axes[d] == file.axes[axis] }
 

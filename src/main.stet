@@ -4,6 +4,7 @@ import io
 import system
 import ./audit
 import ./binary
+import ./layout
 import ./report
 import ./tables { TableFile }
 import ./text_form
@@ -27,18 +28,41 @@ type Failure = bad_input(Text) | bad_arguments(Text) | write_failed(Text)
 
 // Nothing is written in any other way.
 claim never uses files except [files.read, save]
+claim never uses files except [files.read, io.save]
+
+// Nothing is saved over a file that has been read.
+claim before io.save(to, _, _) {
+  last io.is_same_file(input, output) returned false
+    and output == to
+    and (every io.read(from, _) returned _ { from == input })
+    and every io.read_text(from, _) returned _ { from == input }
+}
 
 fn thin_file(input: Path, output: Path, worst: Size) {
-  // What's saved reads back as tables that keep every promise to those that were loaded.
-  claim before save(_, saved) {
-    last load returned loaded
+  // What's saved is the layout of tables that keep every promise to those in the input.
+  claim before save(to, saved) {
+    to == output
+      and last io.read(from, _) returned contents
+      and from == input
+      and saved.size <= contents.size
+      and last load returned loaded
+      and contents == layout.file_bytes(loaded)
+      and not loaded.is_thinned
       and binary.decode(saved) returns read_back
+      and saved == layout.file_bytes(read_back)
       and audit.keeps_promises(loaded, read_back)
   }
 
-  // The size that's reported is that of the bytes that have been saved.
-  claim before report.size_line(size, _) { last save(_, saved) returned _ and size == saved.size }
-  claim if succeeds { save.calls.size == 1 and report.size_line called }
+  // The report is printed after the save, and begins with the sizes of what was saved and read.
+  claim before print(_) { save returned _ }
+  claim if succeeds {
+    load.calls.size == 1
+      and save.calls.size == 1
+      and last io.read returned contents
+      and last save(_, saved) returned _
+      and io.printed() is some(out)
+      and out.starts_with("Wrote {saved.size} bytes, down from {contents.size}.\n")
+  }
 
   refuse_to_overwrite(input, output)
   original = load(input)
@@ -66,6 +90,12 @@ fn pack(text_path: Path, output: Path) {
 }
 
 fn load(path: Path) -> TableFile {
+  claim if succeeds {
+    last io.read(from, _) returned contents
+      and from == path
+      and contents == layout.file_bytes(result)
+  }
+
   bytes = io.read(path) catch e { fail Failure.bad_input(e.unquoted()) }
   binary.decode(bytes) catch e { fail Failure.bad_input("{path.display()}: {e}") }
 }
@@ -78,13 +108,15 @@ fn refuse_to_overwrite(input: Path, output: Path) {
 }
 
 fn save(path: Path, bytes: [u8]) {
-  claim before io.save(to, saved, _) { to == path and saved == bytes }
+  claim before io.save(to, saved, is_durable) { to == path and saved == bytes and is_durable }
   claim if succeeds { io.save returned _ }
 
   io.save(path, bytes) catch e { fail Failure.write_failed(e.unquoted()) }
 }
 
 fn print(text: Str) {
+  claim if succeeds { io.printed() == text.bytes }
+
   io.with_stdout(add => add(text)) catch e { fail Failure.write_failed("output was lost: {e}") }
 }
 

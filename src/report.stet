@@ -8,8 +8,6 @@ import ./tables { Table, TableFile }
 import ./text_form
 
 pub fn size_line(written: Size, original: Size) -> Text {
-  claim result.starts_with("Wrote {written} bytes")
-
   "Wrote {written} bytes, down from {original}.\n"
 }
 
