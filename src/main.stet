@@ -53,15 +53,26 @@ fn thin_file(input: Path, output: Path, worst: Size) {
       and audit.keeps_promises(loaded, read_back)
   }
 
-  // The report is printed after the save, and begins with the sizes of what was saved and read.
+  // The report is about those same two files.
+  claim before report.sections(was, now, _, count) {
+    count == worst
+      and last load returned loaded
+      and was == loaded
+      and last save(_, saved) returned _
+      and binary.decode(saved) returns read_back
+      and now == read_back
+  }
+
+  // After the save, it prints the sizes of what was saved and read, and then each table's section.
   claim before print(_) { save returned _ }
   claim if succeeds {
     load.calls.size == 1
       and save.calls.size == 1
       and last io.read returned contents
       and last save(_, saved) returned _
-      and io.printed() is some(out)
-      and out.starts_with("Wrote {saved.size} bytes, down from {contents.size}.\n")
+      and last report.sections returned sections
+      and io.printed()
+        == "Wrote {saved.size} bytes, down from {contents.size}.\n".bytes + sections.join("").bytes
   }
 
   refuse_to_overwrite(input, output)
@@ -77,7 +88,7 @@ fn thin_file(input: Path, output: Path, worst: Size) {
 
   save(output, bytes)
   print(report.size_line(bytes.size, binary.file_size(original)))
-  print(report.details(original, thinned, errors, worst))
+  print(report.sections(original, thinned, errors, worst).join(""))
 }
 
 fn pack(text_path: Path, output: Path) {
@@ -101,6 +112,10 @@ fn load(path: Path) -> TableFile {
 }
 
 fn refuse_to_overwrite(input: Path, output: Path) {
+  claim if succeeds {
+    last io.is_same_file(a, b) returned false and a == input and b == output
+  }
+
   is_same = io.is_same_file(input, output) catch e { fail Failure.bad_arguments(e.unquoted()) }
   if is_same {
     fail Failure.bad_arguments("the output would overwrite the input")

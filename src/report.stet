@@ -1,21 +1,35 @@
 // What the thin command tells its user.
 import unicode { Align }
-import ./audit { are_errors_of }
+import ./audit { are_errors_of, steps_per_unit }
 import ./lookup { Grid, grid_of }
 import ./numbers
 import ./ranking
-import ./tables { Table, TableFile }
+import ./tables { Axis, Places, Table, TableFile }
 import ./text_form
 
 pub fn size_line(written: Size, original: Size) -> Text {
   "Wrote {written} bytes, down from {original}.\n"
 }
 
-// Describes what became of each table. `errors` are those that the audit found.
-pub fn details(original: TableFile, thinned: TableFile, errors: [List<Int>], count: Size) -> Text {
+// Returns a section about each table. `errors` are those that the audit found.
+pub fn sections(
+  original: TableFile,
+  thinned: TableFile,
+  errors: [List<Int>],
+  count: Size,
+) -> List<Text> {
   proved require errors.size == original.tables.size == thinned.tables.size
   proved require every at in 0..errors.size {
     are_errors_of(grid_of(original, at), grid_of(thinned, at), errors[at])
+  }
+
+  // Each one begins with its table's name, and ends with that table's worst errors.
+  claim result.size == original.tables.size
+  claim every at, table in original.tables {
+    result[at].starts_with("\n{table.name}: ")
+      and result[at].ends_with(
+        worst_errors(table, grid_of(original, at), grid_of(thinned, at), errors[at], count)
+      )
   }
 
   labels = text_form.labels(thinned.axes)
@@ -24,20 +38,18 @@ pub fn details(original: TableFile, thinned: TableFile, errors: [List<Int>], cou
     for at in table.axes { user_counts[at] += 1 }
   }
 
-  var out = ""
+  var out = List<Text>()
   for at, before in original.tables {
     after = thinned.tables[at]
-    out.add("\n{heading(before, after)}\n")
     rows: List<List<Text>> = List.filled_by(after.axes.size, d => {
       (was, now) = (before.axes[d], after.axes[d])
       kept = "{thinned.axes[now].ticks.size} of {original.axes[was].ticks.size} kept"
       ["  {labels[now]}", kept, sharing(user_counts[now])]
     })
 
-    out.add(unicode.format_table(rows, [:left, :right]))
-    if count > 0 {
-      out.add(worst_errors(before, grid_of(original, at), grid_of(thinned, at), errors[at], count))
-    }
+    axes = unicode.format_table(rows, [:left, :right])
+    worst = worst_errors(before, grid_of(original, at), grid_of(thinned, at), errors[at], count)
+    out.push("\n{heading(before, after)}\n{axes}{worst}")
   }
 
   out
@@ -52,33 +64,73 @@ fn sharing(user_count: Int) -> Text {
   if user_count == 1 { "its own axis" } else { "shared by {user_count} tables" }
 }
 
+const no_errors = "  No errors: every original value is met exactly.\n"
+
 fn worst_errors(table: Table, before: Grid, after: Grid, errors: [Int], count: Size) -> Text {
   proved require are_errors_of(before, after, errors)
-
-  indexes = ranking.worst(before, after, errors, count)
-  if indexes.is_empty() { return "  No errors: every original value is met exactly.\n" }
-
-  axes = before.axes
-  titles: List<Text> = ["original", "new", "error", "of tolerance"]
-  var rows: List<List<Text>> = [axes.map(axis => Text(axis.name)) + titles]
-  for index in indexes {
-    point = lookup.point_at(axes, index)
-    place = List.filled_by(axes.size, d => numbers.show(point[d], axes[d].places))
-    rows.push(place + error_cells(table, table.values[index], errors[index]))
+  claim if count == 0 {
+    result == ""
+  } else if every index in 0..errors.size { audit.excess(before, after, index) == 0 } {
+    result == no_errors
+  } else {
+    result == listing(before.axes, table.places, worst_rows(table, before, after, errors, count))
   }
 
-  lines = unicode.format_table(rows, List.filled(axes.size + titles.size, Align.right))
+  if count == 0 { return "" }
+  rows = worst_rows(table, before, after, errors, count)
+  if rows.is_empty() { no_errors } else { listing(before.axes, table.places, rows) }
+}
+
+// One line of the list of worst errors. `new_value` and `error` are in the audit's steps.
+data Row { point: List<i32>, original: i32, new_value: Int, error: Int, percent: Int }
+
+// Returns a row for each of the worst points, in order.
+fn worst_rows(table: Table, before: Grid, after: Grid, errors: [Int], count: Size) -> List<Row> {
+  proved require are_errors_of(before, after, errors)
+  claim any listed: List<Size> {
+    ranking.are_the_worst(before, after, count, listed)
+      and result.size == listed.size
+      and every i, index in listed { result[i].describes(before, after, index, table.tolerance) }
+  }
+
+  ranking.worst(before, after, errors, count).map(index => {
+    (original, error) = (before.values[index], errors[index])
+    Row {
+      point: lookup.point_at(before.axes, index),
+      original,
+      new_value: Int(original) * steps_per_unit + error,
+      error,
+      // The error isn't zero, so neither is the tolerance.
+      percent: (100 * error.abs()).ceil_div(Int(table.tolerance) * steps_per_unit),
+    }
+  })
+}
+
+spec fn Row.describes(self, before: Grid, after: Grid, index: Int, tolerance: Int) -> Bool {
+  limit = tolerance * steps_per_unit
+  @point == lookup.coordinates(before.axes, index)
+    and before.values.get(index) == @original
+    and audit.is_error_at(before, after, index, @error)
+    and @new_value - @error == @original * steps_per_unit
+    and (@percent - 1) * limit < 100 * @error.abs() <= @percent * limit
+}
+
+// Lays the rows out in columns, under their titles.
+fn listing(axes: [Axis], places: Places, rows: [Row]) -> Text {
+  titles: List<Text> = ["original", "new", "error", "of tolerance"]
+  var cells: List<List<Text>> = [axes.map(axis => Text(axis.name)) + titles]
+  for row in rows { cells.push(row.cells(axes, places)) }
+
+  lines = unicode.format_table(cells, List.filled(axes.size + titles.size, Align.right))
   "  Worst errors:\n" + lines.lines().map(line => "    {line}\n").join("")
 }
 
-// The error isn't zero, so neither is the tolerance.
-fn error_cells(table: Table, original: i32, error: Int) -> List<Text> {
-  places = table.places + audit.extra_places
-  percent = (100 * error.abs()).ceil_div(Int(table.tolerance) * audit.steps_per_unit)
-  [
-    numbers.show(original, table.places),
-    numbers.show(Int(original) * audit.steps_per_unit + error, places),
-    "{if error > 0 { "+" } else { "" }}{numbers.show(error, places)}",
-    "{percent}%",
+fn Row.cells(self, axes: [Axis], places: Places) -> List<Text> {
+  fine_places = places + audit.extra_places
+  List.filled_by(axes.size, d => numbers.show(@point[d], axes[d].places)) + [
+    numbers.show(@original, places),
+    numbers.show(@new_value, fine_places),
+    "{if @error > 0 { "+" } else { "" }}{numbers.show(@error, fine_places)}",
+    "{@percent}%",
   ]
 }

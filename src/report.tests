@@ -20,31 +20,54 @@ test "shared axes and exact tables are described" {
         1       0.1  0.0500  -0.0500           50%
 
     """
-  expect details(original, thinned, audit.check(original, thinned), 3) == expected
+  expect sections(original, thinned, audit.check(original, thinned), 3).join("") == expected
+}
+
+// Returns the cells of every row that a table's list could have, with the worst first.
+fn plain_rows(original: TableFile, thinned: TableFile, at: Size) -> List<Text> {
+  table = original.tables[at]
+  var rows = List<(Integer, Integer, Text)>()
+  for index, point in plain.points(original, table) {
+    (numerator, denominator) = plain.value_at(thinned, thinned.tables[at], point)
+    difference = numerator.sub(denominator.mul_int(table.values[index]))
+    if difference.is_zero() { continue }
+
+    error = rounded_up(difference.mul_int(1000), denominator)
+    percent = rounded_up(difference.abs().mul_int(100), denominator.mul_int(table.tolerance))
+    place =
+      List.filled_by(point.size, d => numbers.show(point[d], original.axes[table.axes[d]].places))
+    value = numbers.show(table.values[index], table.places)
+    new_value = numbers.show(Int(table.values[index]) * 1000 + error, table.places + 3)
+    signed = "{if error < 0 { "-" } else { "+" }}{numbers.show(error.abs(), table.places + 3)}"
+    row = "{place.join(" ")} {value} {new_value} {signed} {percent}%"
+    rows.push((difference.abs(), denominator, row))
+  }
+
+  rows.sort_with((a, b) => a.0.mul(b.1).compare(b.0.mul(a.1)) > 0)
+  rows.map(row => row.2)
+}
+
+fn rounded_up(top: Integer, bottom: Integer) -> Int {
+  top.div_rounded(bottom, :up)?.to_int() else panic("it fits")
 }
 
 test "the printed points and errors are the plain version's worst" (seed: u64) {
   original = samples.random_file(seed)
   thinned = thin.thin(original)
-  table = original.tables[0]
-
-  var rows = List<(Integer, Integer, Text)>()
-  for index, point in plain.points(original, table) {
-    (numerator, denominator) = plain.value_at(thinned, thinned.tables[0], point)
-    difference = numerator.sub(denominator.mul_int(table.values[index]))
-    error = difference.mul_int(1000).div_rounded(denominator, :up)?.to_int() else panic("it fits")
-    place =
-      List.filled_by(point.size, d => numbers.show(point[d], original.axes[table.axes[d]].places))
-    value = numbers.show(table.values[index], table.places)
-    new_value = numbers.show(Int(table.values[index]) * 1000 + error, table.places + 3)
-    if error != 0 {
-      rows.push((difference.abs(), denominator, "{place.join(" ")} {value} {new_value} "))
+  errors = audit.check(original, thinned)
+  for at, table in original.tables {
+    rows = plain_rows(original, thinned, at)
+    names = table.axes.map(axis => Text(original.axes[axis].name)).join(" ")
+    for count in [1, 4, 1000] {
+      section = sections(original, thinned, errors, count)[at]
+      if rows.is_empty() {
+        expect section.ends_with("  No errors: every original value is met exactly.\n")
+      } else {
+        listed = section.cut_text("Worst errors:\n").1 else ""
+        printed = listed.lines().map(line => line.words().list().join(" "))
+        expect printed[0] == "{names} original new error of tolerance"
+        expect printed[1..] == rows.first_items(count)
+      }
     }
   }
-
-  rows.sort_with((a, b) => a.0.mul(b.1).compare(b.0.mul(a.1)) > 0)
-  report = details(original, thinned, audit.check(original, thinned), 4)
-  printed = report.cut_text("\n\n").0.lines().filter(line => line.ends_with("%"))
-  expect printed.size == min(rows.size, 4)
-  for i, line in printed { expect line.words().list().join(" ").starts_with(rows[i].2) }
 }
