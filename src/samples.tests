@@ -59,3 +59,90 @@ fn random_table(edit rng: Rng, name: Name, axes: [Axis]) -> Table {
 
   Table { name, places, tolerance: [u32(0), 1, 2, 5, 12, 40][rng.below(6)], axes: used, values }
 }
+
+// The kinds of file that `random_file` is too small to make.
+pub type Shape =
+  | long_axis    // One step of the search can reach more lines than it goes on from.
+  | many_tables  // An axis has more lists than a table tries to merge with.
+  | namesakes    // Axes have the same name, and often the same values.
+
+pub fn shaped_file(seed: u64, shape: Shape) -> TableFile {
+  var rng = random.new(seed)
+  match shape {
+    :long_axis => long_axis_file(edit rng)
+    :many_tables => many_tables_file(edit rng)
+    :namesakes => namesakes_file(edit rng)
+  }
+}
+
+fn long_axis_file(edit rng: Rng) -> TableFile {
+  axes = [spaced_axis(edit rng, "x", rng.between(80, 140)), spaced_axis(edit rng, "y", 3)]
+  var tables = List<Table>()
+  for i in 0..rng.between(1, 3) {
+    // A noisy zigzag, whose legs are long enough for the first step to have many ends.
+    used = over_x_and_maybe_y(edit rng)
+    (leg, tolerance) = (rng.between(45, 70), rng.between(8, 20))
+    values = grid_points(axes, used).map(point => {
+      x = axes[0].ticks[point[used.find(0) else panic("it's over x")]].value
+      i32(((x % (4 * leg)) - 2 * leg).abs() + rng.between(-5, 5))
+    })
+
+    tables.push(Table { name: "t{i}", places: 0, tolerance: u32(tolerance), axes: used, values })
+  }
+
+  TableFile { axes, tables }
+}
+
+fn many_tables_file(edit rng: Rng) -> TableFile {
+  axes = [spaced_axis(edit rng, "x", 24), spaced_axis(edit rng, "y", 3)]
+  var tables = List<Table>()
+  for i in 0..rng.between(14, 24) {
+    // Each table has a few bumps of its own, so few can share a list.
+    used = over_x_and_maybe_y(edit rng)
+    bumps = List.filled_by(rng.between(1, 3), _ => rng.below(24))
+    values = grid_points(axes, used).map(point => {
+      line = point[used.find(0) else panic("it's over x")]
+      i32(if bumps.has(line) { rng.between(9, 99) } else { rng.below(2) })
+    })
+
+    tables.push(Table { name: "t{i}", places: 0, tolerance: 1, axes: used, values })
+  }
+
+  TableFile { axes, tables }
+}
+
+fn namesakes_file(edit rng: Rng) -> TableFile {
+  var axes: List<Axis> = [random_axis(edit rng, "x"), random_axis(edit rng, "y")]
+  for _ in 0..rng.between(1, 3) {
+    like = axes[rng.below(2)]
+    axes.push(if rng.chance(0.7) { like } else { random_axis(edit rng, like.name) })
+  }
+
+  var tables = List<Table>()
+  for i in 0..rng.between(2, 6) {
+    choices = ["x", "y"].map(name => {
+      alike = List.filled_by(axes.size, at => Size(at)).filter(at => axes[at].name == name)
+      alike[rng.below(alike.size)]
+    })
+
+    table = random_table(edit rng, "t{i}", choices.map(at => axes[at]))
+    tables.push(Table { ..table, axes: table.axes.map(at => choices[at]) })
+  }
+
+  TableFile { axes, tables }
+}
+
+pub fn spaced_axis(edit rng: Rng, name: Name, count: Size) -> Axis {
+  var value: i32 = 0, ticks = List<Tick>()
+  for _ in 0..count {
+    ticks.push(Tick { value, is_essential: rng.chance(0.005) })
+    value += i32(rng.between(1, 3))
+  }
+
+  Axis { name, places: 0, ticks }
+}
+
+fn over_x_and_maybe_y(edit rng: Rng) -> List<Size> {
+  choices: List<List<Size>> = [[0], [0, 1], [1, 0]]
+  choices[rng.below(3)]
+}

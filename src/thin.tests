@@ -1,6 +1,6 @@
 import ./audit
 import ./plain
-import ./samples
+import ./samples { Shape }
 import ./text_form
 
 // Returns the axes and the tables' headings of the thinned file.
@@ -39,11 +39,19 @@ test "the tolerance is divided between the axes" {
 }
 
 test "a thinned file keeps every promise, by the plain version" (seed: u64) {
-  original = samples.random_file(seed)
+  expect_promises(samples.random_file(seed))
+}
+
+test "so does one with a long axis, many tables or axes of one name" (seed: u64, shape: Shape) {
+  expect_promises(samples.shaped_file(seed, shape))
+}
+
+fn expect_promises(original: TableFile) {
   thinned = binary.decode(binary.encode(thin(original)))
   _ = audit.check(original, thinned)
   expect binary.encode(thinned).size <= binary.encode(original).size
   expect thinned.tables.size == original.tables.size
+  expect sources(original, thinned).all(axes => axes.size <= 1)
 
   for at, table in original.tables {
     expect plain.is_close(original, thinned, at)
@@ -60,6 +68,23 @@ test "a thinned file keeps every promise, by the plain version" (seed: u64) {
       expect thinned.tables[at].values[index] == table.values[old_index]
     }
   }
+}
+
+// Returns, for each list of the thinned file, the axes on which its tables began.
+fn sources(original: TableFile, thinned: TableFile) -> List<List<Size>> {
+  var found = List.filled(thinned.axes.size, List<Size>())
+  for at, table in thinned.tables {
+    for d, list in table.axes { _ = found[list].push_unique(original.tables[at].axes[d]) }
+  }
+
+  found
+}
+
+test "tables that began on different axes never share a list, even if those are alike" {
+  text =
+    "axis x 0 1 2\naxis x/2 0 1 2\ntable a over x within 0\n1 1 1\ntable b over x/2 within 0\n1 1 1"
+  expect outline(text)
+    == "axis x 0 2; axis x/2 0 2; table a over x within 0; table b over x/2 within 0"
 }
 
 // A table over x that's flat but for a bump at each of these lines, in each of its `rows`.
@@ -95,7 +120,14 @@ test "an own axis keeps the essential values too" {
 }
 
 test "own axes never do worse than shared ones" (seed: u64) {
-  original = samples.random_file(seed)
+  expect_own_axes_pay(samples.random_file(seed))
+}
+
+test "nor do they in a file of another shape" (seed: u64, shape: Shape) {
+  expect_own_axes_pay(samples.shaped_file(seed, shape))
+}
+
+fn expect_own_axes_pay(original: TableFile) {
   job = Job.new(original)
   thinned = thin(original)
   for order in Order.all {
@@ -109,11 +141,13 @@ test "own axes never do worse than shared ones" (seed: u64) {
 fn moved(original: TableFile, thinned: TableFile, from: Size, to: Size) -> TableFile {
   var axes = copy thinned.axes, tables = copy thinned.tables
   for at, edit table in tables {
-    table.axes = table.axes.map(axis => if axis == from { to } else { axis })
-    old_points = plain.points(original, original.tables[at])
-    table.values = plain.points(thinned, table).map(point => {
-      original.tables[at].values[old_points.find(point) else panic("it's an original point")]
-    })
+    if table.axes.has(from) {
+      table.axes = table.axes.map(axis => if axis == from { to } else { axis })
+      old_points = plain.points(original, original.tables[at])
+      table.values = plain.points(thinned, table).map(point => {
+        original.tables[at].values[old_points.find(point) else panic("it's an original point")]
+      })
+    }
 
     table.axes = table.axes.map(axis => Size(if axis > from { axis - 1 } else { axis }))
   }
@@ -123,14 +157,24 @@ fn moved(original: TableFile, thinned: TableFile, from: Size, to: Size) -> Table
 }
 
 test "no list is stored that another one could replace for free" (seed: u64) {
-  original = samples.random_file(seed)
+  expect_no_spare_list(samples.random_file(seed))
+}
+
+test "nor is one in a file of another shape" (seed: u64, shape: Shape) {
+  expect_no_spare_list(samples.shaped_file(seed, shape))
+}
+
+fn expect_no_spare_list(original: TableFile) {
   thinned = thin(original)
-  for from, axis in thinned.axes {
-    for to, other in thinned.axes {
-      if to == from or other.name != axis.name { continue }
+  began_on = sources(original, thinned)
+  for from in 0..thinned.axes.size {
+    for to in 0..thinned.axes.size {
+      if to == from or began_on[from].is_empty() or began_on[to] != began_on[from] { continue }
       file = moved(original, thinned, from, to)
+      movers =
+        List.filled_by(file.tables.size, at => at).filter(at => thinned.tables[at].axes.has(from))
       expect binary.encode(file).size > binary.encode(thinned).size
-        or any at in 0..file.tables.size { not plain.is_close(original, file, at) }
+        or movers.any(at => not plain.is_close(original, file, at))
     }
   }
 }
