@@ -1,4 +1,5 @@
 import ./lookup { Grid }
+import ./plain
 import ./profiles { fine }
 import ./samples
 
@@ -68,4 +69,25 @@ test "on a short axis it finds the fewest lines of any choice" (seed: u64) {
 
   found = fewest_lines(axis, [profile], [0]) else panic("keeping every line suits")
   expect found.size == fewest and plainly_suits(axis, values, table.tolerance, found)
+}
+
+test "of more lines than the beam holds, it goes on from the furthest" {
+  // The first step can end on any of 60 lines, but only the bend leads straight to the end.
+  axis = samples.axis("x", List.filled_by(100, i => i32(i)))
+  expect lines_for(axis, List.filled_by(100, i => i32(max(i - 60, 0))), 0) == [0, 60, 99]
+}
+
+test "on any axis its lines suit, and within the beam they're the fewest" (seed: u64) {
+  for line_count in [beam_width + 1, 4 * beam_width] {
+    file = samples.curves_file(seed, line_count, 2)
+    axis = file.axes[0]
+    both = file.tables.map(table => profile_of(axis, table.values, table.tolerance))
+    found = fewest_lines(axis, both, [0, 1]) else panic("keeping every line suits")
+    expect found.first() == 0 and found.last() == line_count - 1
+    for gap in 1..found.size {
+      expect found[gap - 1] < found[gap] and plain.can_step(file, found[gap - 1], found[gap])
+    }
+
+    if line_count <= beam_width + 1 { expect found.size == plain.fewest_shared_lines(file) }
+  }
 }

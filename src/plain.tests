@@ -45,3 +45,32 @@ pub fn is_close(original: TableFile, thinned: TableFile, at: Int) -> Bool {
 
   true
 }
+
+// Returns the fewest lines of a file's first axis that suit all of its tables, which have no other
+// axis. It tries every step from every line.
+pub fn fewest_shared_lines(file: TableFile) -> Int {
+  var fewest: List<Int> = [1]
+  for last in 1..file.axes[0].ticks.size {
+    starts = List.filled_by(last, first => first).filter(first => can_step(file, first, last))
+    fewest.push(1 + (starts.map(first => fewest[first]).min() else panic("a neighbor is a step")))
+  }
+
+  fewest[fewest.size - 1]
+}
+
+// Whether every line between these two can go.
+pub fn can_step(file: TableFile, first: Int, last: Int) -> Bool {
+  ticks = file.axes[0].ticks
+  for line in first + 1..last {
+    if ticks[line].is_essential { return false }
+    left = i128(ticks[line].value) - ticks[first].value
+    right = i128(ticks[last].value) - ticks[line].value
+    for table in file.tables {
+      sum = right * table.values[first] + left * table.values[last]
+      error = sum - (left + right) * table.values[line]
+      if error.abs() > (left + right) * table.tolerance { return false }
+    }
+  }
+
+  true
+}

@@ -132,7 +132,27 @@ fn namesakes_file(edit rng: Rng) -> TableFile {
   TableFile { axes, tables }
 }
 
-pub fn spaced_axis(edit rng: Rng, name: Name, count: Size) -> Axis {
+// Makes a file whose tables are curves over its only axis, with a bend here and there.
+pub fn curves_file(seed: u64, line_count: Size, table_count: Size) -> TableFile {
+  var rng = random.new(seed), tables = List<Table>()
+  x = spaced_axis(edit rng, "x", line_count)
+  for i in 0..table_count {
+    (bends, noise) = ([0.01, 0.1, 0.4][rng.below(3)], rng.below(3))
+    var values = List<i32>(), height = 0, slope = 0
+    for line in 0..line_count {
+      if rng.chance(bends) { slope = rng.between(-4, 4) }
+      if line > 0 { height += slope * x.distance(line - 1, line) }
+      values.push(i32(height + rng.between(-noise, noise)))
+    }
+
+    tolerance = u32(rng.below(8))
+    tables.push(Table { name: "t{i}", places: 0, tolerance, axes: [0], values })
+  }
+
+  TableFile { axes: [x], tables }
+}
+
+fn spaced_axis(edit rng: Rng, name: Name, count: Size) -> Axis {
   var value: i32 = 0, ticks = List<Tick>()
   for _ in 0..count {
     ticks.push(Tick { value, is_essential: rng.chance(0.005) })

@@ -137,6 +137,22 @@ fn expect_own_axes_pay(original: TableFile) {
   }
 }
 
+test "own axes save space over the best single list, by a plain search" (seed: u64) {
+  for table_count in [2, 5, 14] {
+    original = samples.curves_file(seed, 30, table_count)
+    count = plain.fewest_shared_lines(original)
+
+    // Any lines will do for weighing a list of that length.
+    axes = [with_lines(original.axes[0], List.filled_by(count, line => Size(line)))]
+    tables = original.tables.map(table => Table { ..table, values: copy table.values[..count] })
+    shared_size = binary.encode(TableFile { axes, tables }).size
+
+    thinned = thin(original)
+    size = binary.encode(thinned).size
+    expect if thinned.axes.size > 1 { size < shared_size } else { size == shared_size }
+  }
+}
+
 // Returns the file in which the users of one list have moved to another, and the first is gone.
 fn moved(original: TableFile, thinned: TableFile, from: Size, to: Size) -> TableFile {
   var axes = copy thinned.axes, tables = copy thinned.tables
