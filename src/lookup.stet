@@ -137,3 +137,25 @@ pub spec fn cell_volume(grid: Grid, point: [i32], count: Int) -> Int {
 proof fn finds_its_own_line(axis: Axis) {
   claim every line, tick in axis.ticks { line_at_or_below(axis.ticks, tick.value) == line }
 }
+
+// At one of its own grid points, a table gives the value that's stored for that point.
+pub proof fn meets_its_own_values(grid: Grid, index: Int) {
+  require 0 <= index < grid.values.size
+  claim weighted_sum(grid, coordinates(grid.axes, index), 0, 0) == grid.values[index]
+  claim cell_volume(grid, coordinates(grid.axes, index), grid.axes.size) == 1
+
+  follows_the_lines(grid, coordinates(grid.axes, index), grid.axes.size, index)
+}
+
+proof fn follows_the_lines(grid: Grid, point: [i32], d: Int, row: Int) {
+  require 0 <= d <= grid.axes.size == point.size, 0 <= row < grid_size(grid.axes[..d])
+  require point[..d] == coordinates(grid.axes[..d], row)
+  claim weighted_sum(grid, point, 0, 0) == weighted_sum(grid, point, d, row)
+  claim cell_volume(grid, point, d) == 1
+
+  if d > 0 {
+    axis = grid.axes[d - 1]
+    finds_its_own_line(axis)
+    follows_the_lines(grid, point, d - 1, row / axis.ticks.size)
+  }
+}
