@@ -31,5 +31,20 @@ ln -s in.txt link
 expect_exit 2 "$PROGRAM" pack in.txt link
 expect_text err 'would overwrite the input'
 
+cp in.aero before.aero
+ln -s in.aero soft.aero
+ln in.aero hard.aero
+for alias in ./in.aero soft.aero hard.aero; do
+  expect_exit 2 "$PROGRAM" thin in.aero "$alias"
+  expect_exit 2 "$PROGRAM" thin "$alias" in.aero
+  expect_text err 'would overwrite the input'
+  cmp in.aero before.aero
+done
+
+# A longer file that was there already leaves nothing behind.
+cp in.aero out.aero
+expect_exit 0 "$PROGRAM" thin in.aero out.aero
+expect_text out "Wrote $(($(wc -c < out.aero))) bytes, down from $(($(wc -c < in.aero)))."
+
 expect_exit 0 "$PROGRAM" --help
 expect_text out usage
