@@ -35,3 +35,4 @@
   are shown alike may not be tied. Ties go to the point that's stored first. The share of the
   tolerance is rounded up to a whole percent.
 - An output file that exists already is replaced.
+- The file is saved before the report is printed, so it's there in full even if printing fails.
