@@ -26,7 +26,7 @@ ThinOptions is cli.Cli { worst as "--worst N" }
 // The ways that a run can fail. Each one holds the message for the user.
 type Failure = bad_input(Text) | bad_arguments(Text) | write_failed(Text)
 
-// Nothing is written in any other way.
+// Nothing is written except by `save`, and that does nothing to a file but save it whole.
 claim never uses files except [files.read, save]
 claim never uses files except [files.read, io.save]
 

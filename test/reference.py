@@ -32,7 +32,8 @@ def encode(file):
         out += name(axis.name) + struct.pack(f"<BI{count}i", axis.places, count, *axis.ticks)
         out += marks.to_bytes((count + 7) // 8, "little")
     for table in file.tables:
-        out += name(table.name) + struct.pack("<BIB", table.places, table.tolerance, len(table.axes))
+        out += name(table.name)
+        out += struct.pack("<BIB", table.places, table.tolerance, len(table.axes))
         out += struct.pack(f"<{len(table.axes)}I{len(table.values)}i", *table.axes, *table.values)
     return out + struct.pack("<I", zlib.crc32(out))
 
