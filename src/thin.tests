@@ -38,6 +38,23 @@ test "the tolerance is divided between the axes" {
     == "axis x 0 8 16 24 32; axis y 0 8 16 24 32; table t over x y within 32"
 }
 
+test "a line goes from one list of an axis, though the others stay as they are" {
+  // Only a uses the long list of x, and it doesn't need the line at 33.
+  text = """
+    axis x 29 30 33 49
+    axis y 6 36 47
+    table a over y x within 3
+      0 0 14 81  0 94 103 168  0 124 138 203
+    table b over y x within 0
+      0 0 0 0  -30 -30 -30 -30  -8 -8 -8 -8
+    table c over y x within 0
+      0 0 0 0  0 0 0 0  0 0 0 0
+    table d over x y within 9
+      0 120 131  0 120 131  0 120 131  0 120 131
+    """
+  expect outline(text).starts_with("axis x 29 30 49; axis y 6 36 47; axis x/2 29 49; table")
+}
+
 test "a thinned file keeps every promise, by the plain version" (seed: u64) {
   expect_promises(samples.random_file(seed))
 }
