@@ -152,6 +152,42 @@ pub fn curves_file(seed: u64, line_count: Size, table_count: Size) -> TableFile 
   TableFile { axes: [x], tables }
 }
 
+// Makes a file with many tables on two short axes. The lines are evenly spaced, so the search's
+// arithmetic is exact.
+pub fn crowded_file(seed: u64) -> TableFile {
+  var rng = random.new(seed), tables = List<Table>()
+  names: List<Name> = ["x", "y"]
+  axes = names.map(name => axis(name, List.filled_by(rng.between(5, 6), line => i32(line))))
+  choices: List<List<Size>> = [[0], [1], [0, 1], [1, 0]]
+  least_tolerance = [0, 3, 3][rng.below(3)]
+  for i in 0..rng.between(3, 24) {
+    used = choices[rng.below(4)]
+    curves = used.map(at => bent_line(edit rng, axes[at].ticks.size))
+    noise = rng.below(2)
+    values = grid_points(axes, used).map(point => {
+      var value = rng.between(-noise, noise)
+      for d, curve in curves { value += curve[point[d]] }
+      i32(value)
+    })
+
+    tolerance = u32(rng.between(least_tolerance, 11))
+    tables.push(Table { name: "t{i}", places: 0, tolerance, axes: used, values })
+  }
+
+  TableFile { axes, tables }
+}
+
+fn bent_line(edit rng: Rng, count: Size) -> List<Int> {
+  bends = [0.0, 0.3, 1.0][rng.below(3)]
+  var heights: List<Int> = [0], slope = 0
+  for line in 1..count {
+    heights.push(heights[line - 1] + slope)
+    if rng.chance(bends) { slope = rng.between(-4, 4) }
+  }
+
+  heights
+}
+
 fn spaced_axis(edit rng: Rng, name: Name, count: Size) -> Axis {
   var value: i32 = 0, ticks = List<Tick>()
   for _ in 0..count {

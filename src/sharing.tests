@@ -1,0 +1,67 @@
+// These tests judge the lists of a thinned file by trying every other list that a table could have.
+import ./plain
+import ./samples
+import ./tables { Table, TableFile }
+import ./thin
+
+// A table on a list, and every list that would keep it within its tolerance if its other axes
+// stayed as they are.
+data Tenant { suited_by: List<List<i32>> }
+
+// Returns the tables that use one of the thinned file's lists.
+fn tenants(original: TableFile, thinned: TableFile, list: Size) -> List<Tenant> {
+  var found = List<Tenant>()
+  for at, table in thinned.tables {
+    d = table.axes.find(list) else continue
+    axis = original.axes[original.tables[at].axes[d]]
+    suited_by = every_list(axis).filter(values => {
+      var axes = table.axes.map(used => thinned.axes[used])
+      axes[d] = samples.axis(axis.name, values)
+      is_close_on(original, at, axes)
+    })
+
+    found.push(Tenant { suited_by })
+  }
+
+  found
+}
+
+// Returns each choice of an axis's values that has both ends, with the shortest first.
+fn every_list(axis: Axis) -> List<List<i32>> {
+  var lists: List<List<i32>> = [[axis.ticks[0].value]]
+  for tick in axis.ticks[1..] { lists += lists.map(list => list + [tick.value]) }
+  lists.filter(list => list.last() == axis.ticks.last()?.value).sorted_by(list => list.size)
+}
+
+// Whether a table would be within its tolerance if it kept only these axes' lines.
+fn is_close_on(original: TableFile, at: Size, axes: List<Axis>) -> Bool {
+  table = original.tables[at]
+  var values = List<i32>()
+  for index, point in plain.points(original, table) {
+    if every d, axis in axes { axis.ticks.any(tick => tick.value == point[d]) } {
+      values.push(table.values[index])
+    }
+  }
+
+  kept = Table { ..table, axes: List.filled_by(axes.size, d => Size(d)), values }
+  plain.is_close(
+    TableFile { axes: original.axes, tables: [table] },
+    TableFile { axes, tables: [kept] },
+    0,
+  )
+}
+
+// Returns the length of the shortest list that suits all of these tables.
+fn shortest(tenants: [Tenant]) -> Size {
+  list = tenants[0].suited_by.first_where(list => tenants.all(tenant => tenant.suited_by.has(list)))
+  list?.size else panic("the list that they have suits them")
+}
+
+test "no list is longer than its tables need" (seed: u64) {
+  original = samples.crowded_file(seed)
+  thinned = thin.thin(original)
+  for list, axis in thinned.axes {
+    users = tenants(original, thinned, list)
+    expect users.is_empty() or axis.ticks.size == shortest(users)
+  }
+}
