@@ -2,6 +2,7 @@
 //
 // A list costs bytes once, and each line on it costs every table that uses the list a slice of
 // values. So a table leaves a list when the lines that it doesn't need cost more than a new list.
+import parallel
 import ./binary
 import ./choose
 import ./profiles { Lines, Profile }
@@ -36,11 +37,18 @@ pub fn Users.all_together(self) -> List<Group>? {
 
 // Returns an arrangement in which each table has the shortest list that's known to suit it.
 pub fn Users.all_apart(self, current: [Group]) -> List<Group> {
-  current.flat_map(group => group.members.map(user => {
-    own = choose.fewest_lines(@axis, @profiles, [user])
-    lines = if own is some(found) and found.size < group.lines.size { found } else { group.lines }
-    Group { members: [user], lines }
-  }))
+  current.flat_map(group => group.members.map(user => @shortened([user], group.lines)))
+}
+
+// Returns a group with these lines, which suit its members, or with fewer if it finds them.
+fn Users.shortened(self, take members: List<Size>, lines: Lines) -> Group {
+  fewest = choose.fewest_lines(@axis, @profiles, members) else lines
+  Group { members, lines: if fewest.size < lines.size { fewest } else { lines } }
+}
+
+// Returns an arrangement that costs no more than this one, and less if any list can be shortened.
+pub fn Users.tidy(self, groups: [Group]) -> List<Group> {
+  @merge(parallel.map(groups, group => @shortened(group.members, group.lines)))
 }
 
 // Joins groups for as long as that costs no bytes.

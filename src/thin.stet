@@ -2,7 +2,8 @@
 //
 // An axis that went first with the whole tolerance would leave none for the others, so the first
 // round gives each of a table's axes an equal part. Later rounds spend what's left, until one gains
-// nothing. Each choice is measured against the original values, so errors never pile up.
+// nothing. The best of several such attempts is then tidied, in the same way. Each choice is
+// measured against the original values, so errors never pile up.
 import parallel
 import ./binary
 import ./lookup { Grid }
@@ -21,7 +22,12 @@ type Plan { kept: List<List<Lines>> }
 
 type Order = first_to_last | last_to_first
 type Allowance = equal_parts(Order) | whole_tolerance
-type Lists = shared_only | own_allowed
+
+// What a round tries for each axis, besides one list for all of its tables.
+type Lists =
+  | shared_only  // nothing else
+  | own_allowed  // joining the lists that it has, and joining a list for each table
+  | tidied       // small changes to the lists that it has
 
 // Which is best depends on the data, so all are tried. Those that start by sharing make sure that
 // giving tables their own axes never ends up worse than not doing so.
@@ -34,9 +40,10 @@ const attempts: List<(Order, Lists)> = [
 
 pub fn thin(file: TableFile) -> TableFile {
   job = Job.new(file)
-  results = parallel.map(attempts, ((order, start)) => job.apply(job.search(order, start)))
-  results.min_by(thinned => (binary.file_size(thinned), thinned.axes.size))
-    else panic("there's more than one attempt")
+  plans = parallel.map(attempts, ((order, start)) => job.search(order, start))
+  var best = copy plans.min_by(plan => job.cost(plan)) else panic("there's more than one attempt")
+  while job.round(edit best, :first_to_last, :whole_tolerance, :tidied) {}
+  job.apply(best)
 }
 
 fn Job.new(file: TableFile) -> Job {
@@ -46,6 +53,12 @@ fn Job.new(file: TableFile) -> Job {
   }
 
   Job { file, grids: List.filled_by(file.tables.size, at => lookup.grid_of(file, at)), uses }
+}
+
+// Returns the size of a plan's file and then its count of lists, so that sharing wins ties.
+fn Job.cost(self, plan: Plan) -> (Int, Int) {
+  thinned = @apply(plan)
+  (binary.file_size(thinned), thinned.axes.size)
 }
 
 fn Job.search(self, order: Order, start: Lists) -> Plan {
@@ -100,6 +113,8 @@ fn Job.improve_axis(self, edit plan: Plan, at: Size, allowance: Allowance, lists
     candidates.push(users.merge(current))
     candidates.push(users.merge(users.all_apart(current)))
   }
+
+  if lists is :tidied and uses.size > 1 { candidates.push(users.tidy(current)) }
 
   best = candidates.min_by(groups => users.cost(groups)) else return false
   if users.cost(best) >= users.cost(current) { return false }
