@@ -120,6 +120,32 @@ test "a table gets its own axis only when that saves space" {
     == "axis x 0 1 2 3 4 5 8; axis x/2 0 8; table a over x within 0; table b over x/2 within 0"
 }
 
+test "a table gets its own axis when that lets the others lose their lines" {
+  // No flat table would gain by leaving alone, since four values cost as much as a list.
+  flat = List.filled_by(100, i => bumpy("flat{i}", [])).join("")
+  expect outline(nine_lines + bumpy("a", [2, 3]) + flat)
+    .starts_with("axis x 0 1 2 3 4 8; axis x/2 0 8; table a over x within 0; table flat0 over x/2")
+
+  // The same goes for two that have to leave together.
+  expect outline(nine_lines + bumpy("a", [2, 3]) + bumpy("b", [2, 3]) + flat)
+    .starts_with("axis x 0 1 2 3 4 8; axis x/2 0 8; table")
+}
+
+test "a table leaves a list that has grown since it joined" {
+  text = """
+    axis x 0 1 2 3 4 5 6 7
+    table flat over x within 0
+      0 0 0 0 0 0 0 0
+    table a over x within 0
+      0 -4 -4 -4 -3 -2 1 4
+    table b over x within 0
+      0 0 0 0 0 -2 -4 -7
+    table c over x within 1
+      0 3 4 7 5 2 2 1
+    """
+  expect outline(text).starts_with("axis x 0 7; axis x/2 0 1 3 4 5 6 7; table flat over x within")
+}
+
 test "a line costs more in a table with more axes" {
   expect outline(nine_lines + "axis y 0 1\n" + bumpy("a", [2]) + bumpy("b", [], rows: 2))
     == "axis x 0 1 2 3 8; axis y 0 1; axis x/2 0 8; table a over x within 0; table b over y x/2 within 0"
