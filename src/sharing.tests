@@ -6,7 +6,7 @@ import ./thin
 
 // A table on a list, and every list that would keep it within its tolerance if its other axes
 // stayed as they are.
-data Tenant { suited_by: List<List<i32>> }
+data Tenant { values_per_line: Int, suited_by: List<List<i32>> }
 
 // Returns the tables that use one of the thinned file's lists.
 fn tenants(original: TableFile, thinned: TableFile, list: Size) -> List<Tenant> {
@@ -20,7 +20,8 @@ fn tenants(original: TableFile, thinned: TableFile, list: Size) -> List<Tenant> 
       is_close_on(original, at, axes)
     })
 
-    found.push(Tenant { suited_by })
+    values_per_line = table.values.size / thinned.axes[list].ticks.size
+    found.push(Tenant { values_per_line, suited_by })
   }
 
   found
@@ -63,5 +64,25 @@ test "no list is longer than its tables need" (seed: u64) {
   for list, axis in thinned.axes {
     users = tenants(original, thinned, list)
     expect users.is_empty() or axis.ticks.size == shortest(users)
+  }
+}
+
+// Returns the bytes of the shortest list for these tables, and of their values. Its name is one
+// byte.
+fn least_bytes(tenants: [Tenant]) -> Int {
+  count = shortest(tenants)
+  7 + 4 * count + count.ceil_div(8) + 4 * count * tenants.sum(tenant => tenant.values_per_line)
+}
+
+test "no table shares a list if having its own would make the file smaller" (seed: u64) {
+  original = samples.crowded_file(seed)
+  thinned = thin.thin(original)
+  for list in 0..thinned.axes.size {
+    users = tenants(original, thinned, list)
+    if users.size < 2 { continue }
+    for at, user in users {
+      others = (copy users[..at]) + users[at + 1..]
+      expect least_bytes([user]) + least_bytes(others) >= least_bytes(users)
+    }
   }
 }
