@@ -21,8 +21,10 @@ pub data Group { members: List<Size>, lines: Lines }
 // Returns the bytes that an arrangement takes and then its count of lists, so that sharing wins
 // ties.
 pub fn Users.cost(self, groups: [Group]) -> (Int, Int) {
-  (groups.sum(group => @group_bytes(group.members, group.lines.size)), groups.size)
+  (groups.sum(group => @bytes(group)), groups.size)
 }
+
+fn Users.bytes(self, group: Group) -> Int { @group_bytes(group.members, group.lines.size) }
 
 fn Users.group_bytes(self, members: [Size], line_count: Size) -> Int {
   binary.axis_size(@axis.name, line_count) + line_count * members.sum(user => @bytes_per_line[user])
@@ -35,9 +37,20 @@ pub fn Users.all_together(self) -> List<Group>? {
   [Group { members, lines }]
 }
 
-// Returns an arrangement in which each table has the shortest list that's known to suit it.
+// Returns an arrangement in which each table has the shortest list that's known to suit it. Tables
+// with the same list start together, or they could each join a longer one at no cost.
 pub fn Users.all_apart(self, current: [Group]) -> List<Group> {
-  current.flat_map(group => group.members.map(user => @shortened([user], group.lines)))
+  @regrouped(current, (user, lines) => @shortened([user], lines).lines)
+}
+
+// Groups the users anew, by the lines that `pick` gives each one in place of those that it has.
+fn Users.regrouped(self, groups: [Group], pick: fn(Size, Lines) -> Lines) -> List<Group> {
+  var lines_by_user = List.filled(@profiles.size, Lines())
+  for group in groups {
+    for user in group.members { lines_by_user[user] = pick(user, group.lines) }
+  }
+
+  groups_of(lines_by_user)
 }
 
 // Returns a group with these lines, which suit its members, or with fewer if it finds them.
@@ -46,9 +59,47 @@ fn Users.shortened(self, take members: List<Size>, lines: Lines) -> Group {
   Group { members, lines: if fewest.size < lines.size { fewest } else { lines } }
 }
 
-// Returns an arrangement that costs no more than this one, and less if any list can be shortened.
+// Returns an arrangement that costs no more than this one. It costs less if a list can be
+// shortened, or if giving one table its own would save bytes.
 pub fn Users.tidy(self, groups: [Group]) -> List<Group> {
-  @merge(parallel.map(groups, group => @shortened(group.members, group.lines)))
+  @merge(parallel.map(groups, group => @split(group)).join([]))
+}
+
+// Shortens a group's list, and takes out each member whose leaving saves bytes.
+fn Users.split(self, group: Group) -> List<Group> {
+  var rest = @shortened(group.members, group.lines), parts = List<Group>()
+  if group.members.size == 1 { return [rest] }
+
+  demanding = @demanding(rest, group.members)
+  for user in group.members {
+    if rest.members.size == 1 { break }
+    alone = @shortened([user], rest.lines)
+    others = rest.members.filter(member => member != user)
+    left = if demanding.has(user) {
+      @shortened(others, rest.lines)
+    } else {
+      Group { members: others, lines: rest.lines }
+    }
+
+    if @bytes(alone) + @bytes(left) < @bytes(rest) {
+      parts.push(alone)
+      rest = left
+    }
+  }
+
+  parts + [rest]
+}
+
+// Returns each of the `suspects` without which a group's list could be shorter. Trying half of them
+// at a time clears most of a large group in a few searches.
+fn Users.demanding(self, group: Group, suspects: [Size]) -> List<Size> {
+  gone = Set.of(suspects)
+  others = group.members.filter(user => not gone.has(user))
+  if @shortened(others, group.lines).lines.size == group.lines.size { return [] }
+  if suspects.size == 1 { return copy suspects }
+
+  half = suspects.size / 2
+  @demanding(group, suspects[..half]) + @demanding(group, suspects[half..])
 }
 
 // Joins groups for as long as that costs no bytes.
@@ -88,7 +139,7 @@ fn Users.joint_lines(self, a: Group, b: Group, may_search: Bool) -> Lines? {
   if not may_search { return none }
 
   both = a.members + b.members
-  apart = @group_bytes(a.members, a.lines.size) + @group_bytes(b.members, b.lines.size)
+  apart = @bytes(a) + @bytes(b)
   if @group_bytes(both, max(a.lines.size, b.lines.size)) > apart { return none }
   lines = try choose.fewest_lines(@axis, @profiles, both)
   if @group_bytes(both, lines.size) <= apart { lines } else { none }
@@ -97,7 +148,7 @@ fn Users.joint_lines(self, a: Group, b: Group, may_search: Bool) -> Lines? {
 // Whether a group can give up its list for one that's stored anyway, at no cost.
 fn Users.can_adopt(self, group: Group, lines: Lines) -> Bool {
   values_size = lines.size * group.members.sum(user => @bytes_per_line[user])
-  values_size <= @group_bytes(group.members, group.lines.size)
+  values_size <= @bytes(group)
     and group.members.all(user => choose.suits(@axis, @profiles, user, lines))
 }
 

@@ -131,7 +131,7 @@ test "a table gets its own axis when that lets the others lose their lines" {
     .starts_with("axis x 0 1 2 3 4 8; axis x/2 0 8; table")
 }
 
-test "a table leaves a list that has grown since it joined" {
+test "tables don't stay on a list that has grown too long for them" {
   text = """
     axis x 0 1 2 3 4 5 6 7
     table flat over x within 0
@@ -143,7 +143,7 @@ test "a table leaves a list that has grown since it joined" {
     table c over x within 1
       0 3 4 7 5 2 2 1
     """
-  expect outline(text).starts_with("axis x 0 7; axis x/2 0 1 3 4 5 6 7; table flat over x within")
+  expect outline(text).starts_with("axis x 0 4 6 7; axis x/2 0 1 3 5 7; table flat over x within")
 }
 
 test "a line costs more in a table with more axes" {
