@@ -146,6 +146,23 @@ test "tables don't stay on a list that has grown too long for them" {
   expect outline(text).starts_with("axis x 0 4 6 7; axis x/2 0 1 3 5 7; table flat over x within")
 }
 
+test "a table isn't left on a long list when a shorter one in the file suits it" {
+  text = """
+    axis x 27 30 43 56 57
+    table a over x within 1
+      0 0 -26 -52 -54
+    table flat over x within 0
+      0 0 0 0 0
+    table b over x within 2
+      1 2 2 2 -5
+    table c over x within 1
+      -1 1 -1 1 1
+    """
+  expect outline(text).starts_with(
+    "axis x 27 30 43 57; axis x/2 27 56 57; table a over x within 1; table flat over x/2 within 0"
+  )
+}
+
 test "a line costs more in a table with more axes" {
   expect outline(nine_lines + "axis y 0 1\n" + bumpy("a", [2]) + bumpy("b", [], rows: 2))
     == "axis x 0 1 2 3 8; axis y 0 1; axis x/2 0 8; table a over x within 0; table b over y x/2 within 0"
