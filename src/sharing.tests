@@ -4,6 +4,16 @@ import ./samples
 import ./tables { Table, TableFile }
 import ./thin
 
+// Both kinds have short axes, on which the search's arithmetic is exact.
+type Kind = two_axes | one_axis
+
+fn draw(seed: u64, kind: Kind) -> TableFile {
+  match kind {
+    :two_axes => samples.crowded_file(seed)
+    :one_axis => samples.curves_file(seed, 9, 14)
+  }
+}
+
 // A table on a list, and every list that would keep it within its tolerance if its other axes
 // stayed as they are.
 data Tenant { values_per_line: Int, suited_by: List<List<i32>> }
@@ -27,10 +37,14 @@ fn tenants(original: TableFile, thinned: TableFile, list: Size) -> List<Tenant> 
   found
 }
 
-// Returns each choice of an axis's values that has both ends, with the shortest first.
+// Returns each choice of an axis's values that has the ends and the essential ones, shortest first.
 fn every_list(axis: Axis) -> List<List<i32>> {
   var lists: List<List<i32>> = [[axis.ticks[0].value]]
-  for tick in axis.ticks[1..] { lists += lists.map(list => list + [tick.value]) }
+  for tick in axis.ticks[1..] {
+    longer = lists.map(list => list + [tick.value])
+    lists = if tick.is_essential { longer } else { lists + longer }
+  }
+
   lists.filter(list => list.last() == axis.ticks.last()?.value).sorted_by(list => list.size)
 }
 
@@ -58,8 +72,8 @@ fn shortest(tenants: [Tenant]) -> Size {
   list?.size else panic("the list that they have suits them")
 }
 
-test "no list is longer than its tables need" (seed: u64) {
-  original = samples.crowded_file(seed)
+test "no list is longer than its tables need" (seed: u64, kind: Kind) {
+  original = draw(seed, kind)
   thinned = thin.thin(original)
   for list, axis in thinned.axes {
     users = tenants(original, thinned, list)
@@ -74,8 +88,11 @@ fn least_bytes(tenants: [Tenant]) -> Int {
   7 + 4 * count + count.ceil_div(8) + 4 * count * tenants.sum(tenant => tenant.values_per_line)
 }
 
-test "no table shares a list if having its own would make the file smaller" (seed: u64) {
-  original = samples.crowded_file(seed)
+test "no table shares a list if having its own would make the file smaller" (
+  seed: u64,
+  kind: Kind,
+) {
+  original = draw(seed, kind)
   thinned = thin.thin(original)
   for list in 0..thinned.axes.size {
     users = tenants(original, thinned, list)
@@ -83,6 +100,19 @@ test "no table shares a list if having its own would make the file smaller" (see
     for at, user in users {
       others = (copy users[..at]) + users[at + 1..]
       expect least_bytes([user]) + least_bytes(others) >= least_bytes(users)
+    }
+  }
+}
+
+test "no table is suited by a shorter list of its axis that's in the file" (seed: u64, kind: Kind) {
+  original = draw(seed, kind)
+  thinned = thin.thin(original)
+  for list, axis in thinned.axes {
+    shorter = thinned.axes
+      .filter(other => other.name == axis.name and other.ticks.size < axis.ticks.size)
+      .map(other => other.ticks.map(tick => tick.value))
+    for user in tenants(original, thinned, list) {
+      expect not shorter.any(values => user.suited_by.has(values))
     }
   }
 }
