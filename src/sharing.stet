@@ -60,9 +60,18 @@ fn Users.shortened(self, take members: List<Size>, lines: Lines) -> Group {
 }
 
 // Returns an arrangement that costs no more than this one. It costs less if a list can be
-// shortened, or if giving one table its own would save bytes.
+// shortened, or if a table would save bytes by leaving for its own list or another's.
 pub fn Users.tidy(self, groups: [Group]) -> List<Group> {
-  @merge(parallel.map(groups, group => @split(group)).join([]))
+  parts = parallel.map(groups, group => @split(group)).join([])
+  lists = parts.map(part => part.lines).sorted_by(lines => lines.size)
+  @merge(@regrouped(parts, (user, lines) => @shortest_of(lists, user, lines)))
+}
+
+// Returns a shorter list that suits a user, or else the lines that it has. `lists` are in order of
+// length.
+fn Users.shortest_of(self, lists: [Lines], user: Size, lines: Lines) -> Lines {
+  lists.first_where(list => list.size < lines.size and choose.suits(@axis, @profiles, user, list))
+    else lines
 }
 
 // Shortens a group's list, and takes out each member whose leaving saves bytes.
