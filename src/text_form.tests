@@ -25,6 +25,11 @@ test "each axis and table gets the most places that its numbers have" {
   expect parse("\u{feff}" + example.replace("\n", "\r\n")) == expected
 }
 
+test "large numbers may be written with exponents" {
+  expect parse("axis re 1.0000e+05 3.0000e+05\ntable p over re within 1e1\n1.013250e+05 9.9E4")
+    == parse("axis re 100000 300000\ntable p over re within 10\n101325.0 99000")
+}
+
 test "axes with the same name are told apart by labels" {
   file = parse("axis v 1 2 3\naxis v/coarse 1 3\ntable t over v/coarse within 0\n5 6")
   expect show(file) == "axis v 1 2 3\naxis v/2 1 3\n\ntable t over v/2 within 0\n  5 6\n"
