@@ -15,3 +15,23 @@ test "a number keeps the places that it's written with" {
 test "a number that's shown reads back" (units: i32, places: Places) {
   expect parsed(show(units, places)) == (Int(units), Int(places))
 }
+
+test "an exponent that moves the point back changes nothing" (
+  units: i32,
+  places: Places,
+  shift: Places,
+) {
+  for marker in ["e", "E+", "e+0"] {
+    expect parsed("{show(units, places + shift)}{marker}{shift}") == (Int(units), Int(places))
+  }
+}
+
+test "a negative exponent never adds more places than it moves the point" (
+  units: i32,
+  places: Places,
+  shift: Places,
+) {
+  if shift > places { return }
+  number = parse("{show(units, places - shift)}e-{shift}") else panic("it's a number")
+  expect number.places <= places and number.units(places) == units
+}
