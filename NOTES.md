@@ -30,7 +30,8 @@
 - A name is 1 to 255 bytes of printable UTF-8, with no space, `/` or `#`. Tables have different
   names. A table has 1 to 255 axes, which have different names too.
 - `pack` gives an axis or a table the most decimal places that any of its numbers has, counting a
-  table's tolerance. It refuses a number that doesn't then fit in 32 bits.
+  table's tolerance. It refuses a number that doesn't then fit in 32 bits. Digits that an exponent
+  moves in front of the point aren't decimal places, so `1.013250e+05` has one.
 - The list of worst errors leaves out points that have none. It goes by the exact errors, so two that
   are shown alike may not be tied. Ties go to the point that's stored first. The share of the
   tolerance is rounded up to a whole percent.

@@ -9,10 +9,13 @@ pub type Number { billionths: Int, pub readonly places: Places }
 // Reads a number such as -0.25 or 1.5e-3. Returns none rather than round it.
 pub fn parse(word: Str) -> Number? {
   billionths = (try Billionths.read(word)).units
-  fraction = word.cut('.').1 else ""
-  var places = try Places.of(fraction.bytes.find_where(c => not c.is_digit()) else fraction.size)
+  lower = word.lower_ascii()
+  (digits, exponent) = lower.cut('e')
+  fraction = digits.cut('.').1 else ""
 
-  // An exponent may call for more places than are written.
+  // A positive exponent moves digits out of the fraction, and a negative one may call for more.
+  shift = try (exponent else "0").to_int()
+  var places = try Places.of(max(fraction.size - max(shift, 0), 0))
   while billionths % 10.pow(tables.max_places - places) != 0 { places += 1 }
   Number { billionths, places }
 }
