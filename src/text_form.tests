@@ -25,6 +25,10 @@ test "each axis and table gets the most places that its numbers have" {
   expect parse("\u{feff}" + example.replace("\n", "\r\n")) == expected
 }
 
+test "a comment ends with its line, even if that's a lone carriage return" {
+  expect parse(example.replace("\n", "\r")) == parse(example)
+}
+
 test "large numbers may be written with exponents" {
   expect parse("axis re 1.0000e+05 3.0000e+05\ntable p over re within 1e1\n1.013250e+05 9.9E4")
     == parse("axis re 100000 300000\ntable p over re within 10\n101325.0 99000")
