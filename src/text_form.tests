@@ -1,3 +1,4 @@
+import random
 import ./samples
 
 const example = """
@@ -42,6 +43,18 @@ test "axes with the same name are told apart by labels" {
 test "what's shown reads back the same" (seed: u64, is_thinned: Bool) {
   file = TableFile { ..samples.random_file(seed), is_thinned }
   expect parse(show(file)) == file
+}
+
+test "comments and line endings change no table, and no line's number" (seed: u64) {
+  file = samples.random_file(seed)
+  var rng = random.new(seed), text = ""
+  lines = show(file).lines().map(line => Text(line))
+  for line in lines {
+    text.add("{line}{[" ", "#", " # table 2"][rng.below(3)]}{["\n", "\r\n", "\r"][rng.below(3)]}")
+  }
+
+  expect parse(text) == file
+  expect problem("{text}axis") == "line {lines.size + 1}: expected a name"
 }
 
 test "a mistake is named, with its line" {
