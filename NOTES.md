@@ -29,6 +29,7 @@
 - Tables that began on different axes never share a list, even if those axes are alike.
 - A name is 1 to 255 bytes of printable UTF-8, with no space, `/` or `#`. Tables have different
   names. A table has 1 to 255 axes, which have different names too.
+- In the text form, a line ends with LF, CR LF or CR.
 - `pack` gives an axis or a table the most decimal places that any of its numbers has, counting a
   table's tolerance. It refuses a number that doesn't then fit in 32 bits. Digits that an exponent
   moves in front of the point aren't decimal places, so `1.013250e+05` has one.

@@ -27,7 +27,8 @@ type Section { keyword: Word, heading: List<Word>, body: List<Word> = [] }
 
 pub fn parse(text: Str) -> TableFile fails Mistake {
   var builder = Builder.new(), positions = Map<Text, Size>(), is_thinned = false
-  for section in split_sections(text) {
+  with_line_feeds = text.replace("\r\n", "\n").replace("\r", "\n")
+  for section in split_sections(with_line_feeds) {
     match section.keyword.text {
       "axis" => {
         label = section.heading.first() else fail mistake(section.keyword, "expected a name")
