@@ -52,6 +52,14 @@ test "each kind of failure has its exit code, and writes nothing" with scenarios
   })
 }
 
+test "a path that can't be looked up is blamed on the input or the output" with scenarios {
+  with_tool(() => {
+    too_long = "x".repeat(300)
+    expect run_command("thin {too_long} out").exit_code == 1
+    expect run_command("thin wing.aero {too_long}").exit_code == 3
+  })
+}
+
 test "whatever fails, pack writes all of its file or none" with scenarios {
   with_tool(() => check_all_or_nothing("pack wing.txt out"))
 }
