@@ -27,6 +27,18 @@ diff in.txt out
 expect_exit 1 "$PROGRAM" unpack missing
 expect_text err 'no such file or folder'
 
+# Whatever is wrong with a path, the exit code says whether it was the input or the output.
+ln -s loop loop
+mkdir folder
+for bad in missing/x in.txt/x folder loop loop/x "$(printf '%0300d' 0)"; do
+  expect_exit 1 "$PROGRAM" unpack "$bad"
+  expect_exit 1 "$PROGRAM" pack "$bad" new.aero
+  expect_exit 1 "$PROGRAM" thin "$bad" new.aero
+  expect_exit 3 "$PROGRAM" pack in.txt "$bad"
+  expect_exit 3 "$PROGRAM" thin in.aero "$bad"
+  test ! -e new.aero
+done
+
 ln -s in.txt link
 expect_exit 2 "$PROGRAM" pack in.txt link
 expect_text err 'would overwrite the input'
