@@ -75,7 +75,6 @@ fn thin_file(input: Path, output: Path, worst: Size) {
         == "Wrote {saved.size} bytes, down from {contents.size}.\n".bytes + sections.join("").bytes
   }
 
-  refuse_to_overwrite(input, output)
   original = load(input)
   if original.is_thinned {
     fail Failure.bad_input("{input.display()}: already thinned, so start from its original")
@@ -86,16 +85,17 @@ fn thin_file(input: Path, output: Path, worst: Size) {
   thinned = binary.decode(bytes) catch e { panic("the new file can't be read: {e}") }
   errors = audit.check(original, thinned) catch e { panic("the new file failed its check: {e}") }
 
+  refuse_to_overwrite(input, output)
   save(output, bytes)
   print(report.size_line(bytes.size, binary.file_size(original)))
   print(report.sections(original, thinned, errors, worst).join(""))
 }
 
 fn pack(text_path: Path, output: Path) {
-  refuse_to_overwrite(text_path, output)
   text = io.read_text(text_path) catch e { fail Failure.bad_input(e.unquoted()) }
   file = text_form.parse(text) catch e { fail Failure.bad_input("{text_path.display()}: {e}") }
   bytes = binary.encode(file)
+  refuse_to_overwrite(text_path, output)
   save(output, bytes)
   print("Wrote {bytes.size} bytes.\n")
 }
@@ -111,12 +111,14 @@ fn load(path: Path) -> TableFile {
   binary.decode(bytes) catch e { fail Failure.bad_input("{path.display()}: {e}") }
 }
 
+// Call this just before saving, since a link could be made during a long search. The input has been
+// read by then, so a path that can't be looked up is the output.
 fn refuse_to_overwrite(input: Path, output: Path) {
   claim if succeeds {
     last io.is_same_file(a, b) returned false and a == input and b == output
   }
 
-  is_same = io.is_same_file(input, output) catch e { fail Failure.bad_arguments(e.unquoted()) }
+  is_same = io.is_same_file(input, output) catch e { fail Failure.write_failed(e.unquoted()) }
   if is_same {
     fail Failure.bad_arguments("the output would overwrite the input")
   }
