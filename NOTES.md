@@ -9,13 +9,22 @@
 - **How does the aircraft's computer round?** The promise is about exact interpolation. It still
   holds if only the final answer is rounded to the table's last decimal place. A reader that rounds
   at each axis can be further off, and needs a smaller tolerance.
+- **Is a nearly smallest file enough?** The search stops when no single list or table can do better,
+  so it can miss a saving that takes several changes at once. It also rounds toward safety, so it
+  may keep a line whose loss would make an error exactly the tolerance, and on an axis of more than
+  33 values it doesn't try every choice of lines. With more than nine lists on one axis, it doesn't
+  look for a joint list for every pair. An exact search would be far slower.
+- **Should `pack` insist on one row of a table to a line?** It only counts the values, so they may
+  be laid out in any way. But a table that's written with its axes swapped is then accepted, with
+  its values at the wrong points.
 
 ## Rules that must always hold
 1. At every original grid point, the new table is within its tolerance of the original value.
 2. Every table keeps both ends of each of its axes, and every value marked as essential.
 3. The size in the report is the size of the written file, to the byte.
 4. Thinning only removes grid lines. It loses no table, and changes no value that it keeps.
-5. The new file is never larger than the original, and a table gets its own axis only to save space.
+5. The new file is never larger than the original. A table gets its own axis when the search finds
+   that this saves space, and only then.
 6. The errors that the report calls the worst are the worst, and are where it says.
 7. The original is never overwritten, and a run that fails leaves no half-written file.
 
@@ -33,8 +42,8 @@
 - `pack` gives an axis or a table the most decimal places that any of its numbers has, counting a
   table's tolerance. It refuses a number that doesn't then fit in 32 bits. Digits that an exponent
   moves in front of the point aren't decimal places, so `1.013250e+05` has one.
-- The list of worst errors leaves out points that have none. It goes by the exact errors, so two that
-  are shown alike may not be tied. Ties go to the point that's stored first. The share of the
+- The list of worst errors leaves out points that have none. It goes by the exact errors, so two
+  that are shown alike may not be tied. Ties go to the point that's stored first. The share of the
   tolerance is rounded up to a whole percent.
 - An output file that exists already is replaced.
 - The file is saved before the report is printed, so it's there in full even if printing fails.
