@@ -1,34 +1,35 @@
 # Notes
 
 ## Open questions about the spec
-- **What does the students' file look like?** SPEC.md calls it invented and gives no layout, so this
-  program defines one. It holds fixed-point numbers, so that "within tolerance" is exact.
-- **May a thinned file be thinned again?** Its errors would add to the first run's, and could reach
-  twice the tolerance. So `thin` marks its output, and refuses a file that has the mark. The text
-  form shows the mark as a line that says `thinned`.
-- **How does the aircraft's computer round?** The promise is about exact interpolation. It still
-  holds if only the final answer is rounded to the table's last decimal place. A reader that rounds
-  at each axis can be further off, and needs a smaller tolerance.
-- **Is a nearly smallest file enough?** The search stops when no single list or table can do better,
-  so it can miss a saving that takes several changes at once. It also rounds toward safety, so it
-  may keep a line whose loss would make an error exactly the tolerance, and on an axis of more than
-  33 values it doesn't try every choice of lines. With more than nine lists on one axis, it doesn't
-  look for a joint list for every pair. An exact search would be far slower.
 - **Should `pack` insist on one row of a table to a line?** It only counts the values, so they may
   be laid out in any way. But a table that's written with its axes swapped is then accepted, with
   its values at the wrong points.
 
 ## Rules that must always hold
-1. At every original grid point, the new table is within its tolerance of the original value.
+1. At every original grid point, the new table is within its tolerance of the original value, by
+   exact interpolation.
 2. Every table keeps both ends of each of its axes, and every value marked as essential.
 3. The size in the report is the size of the written file, to the byte.
 4. Thinning only removes grid lines. It loses no table, and changes no value that it keeps.
 5. The new file is never larger than the original. A table gets its own axis when the search finds
    that this saves space, and only then.
 6. The errors that the report calls the worst are the worst, and are where it says.
-7. The original is never overwritten, and a run that fails leaves no half-written file.
+7. The original is never overwritten, and a run that fails leaves no half-written file. The limits
+   that README.md gives for saving are accepted.
 
 ## Other rules
+- The layout that this program defines is the students' format. It holds fixed-point numbers, so
+  that "within tolerance" is exact.
+- `thin` marks its output, and refuses a file that has the mark, since two runs' errors could add up
+  to twice the tolerance. The text form shows the mark as a line that says `thinned`.
+- The tolerance still holds if a reader rounds only its final answer to the table's last decimal
+  place. One that rounds at each axis can be further off, and needs a smaller tolerance.
+- A nearly smallest file is enough. The search stops when no single list or table can do better, so
+  it can miss a saving that takes several changes at once. It also rounds toward safety, so it may
+  keep a line whose loss would make an error exactly the tolerance, and on an axis of more than 33
+  values it doesn't try every choice of lines. With more than nine lists on one axis, it doesn't
+  look for a joint list for every pair.
+- The speed that README.md gives for many tables is enough.
 - A tolerance is an absolute amount in the table's own units, and an error may equal it.
 - An essential value is kept by every table that used its axis, even one that gets its own list.
 - An axis that no table uses is left as it is.
