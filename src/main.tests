@@ -149,3 +149,38 @@ test "the example in README.md" with scenarios {
     expect printed.starts_with("Wrote 602 bytes, down from 4364.\n")
   })
 }
+
+test "the example is refused with two of its axes swapped" with scenarios {
+  text = glider.utf8() else panic("it's text")
+  problem = "line 8: table lift needs 5 values on each line, one for each flap, but has 13"
+  with_tool(() => {
+    scenarios.write_file("in.txt", text.replace("over speed flap alpha", "over speed alpha flap"))
+    expect run_command("pack in.txt out") == refusal(1, "in.txt: {problem}")
+    expect read_file_bytes("out") is none
+  })
+}
+
+test "a pasted column is packed, and unpacks as rows" with scenarios {
+  pasted = "axis speed 10\n15! 20\naxis flap 0 30\n"
+    + "table lift over speed flap within 0.01\n0.20\n0.61\n\n# speed 15\n0.22\n0.64\n0.23\n0.66\n"
+    + "table drag over speed within 1\n5 6\n7\n"
+  expected = """
+    axis speed 10 15! 20
+    axis flap 0 30
+
+    table lift over speed flap within 0.01
+      0.20 0.61
+      0.22 0.64
+      0.23 0.66
+
+    table drag over speed within 1
+      5 6 7
+
+    """
+
+  with_tool(() => {
+    scenarios.write_file("in.txt", pasted)
+    expect run_command("pack in.txt in.aero") == CommandResult { stdout: "Wrote 131 bytes.\n" }
+    expect run_command("unpack in.aero") == CommandResult { stdout: expected }
+  })
+}

@@ -76,3 +76,52 @@ test "a mistake is named, with its line" {
   expect problem("{start} v within 1\n1 2!")
     == "line 3: 2! isn't a number of up to 9 decimal places that fits in 32 bits"
 }
+
+test "the first line that isn't one row is named" {
+  lift = "axis speed 10 15 20\naxis flap 0 30\ntable lift over speed flap within 0.01\n"
+  needs = "table lift needs 2 values on each line, one for each flap"
+  expect problem("{lift}0.20 0.22 0.23\n0.61 0.64 0.66\n") == "line 4: {needs}, but has 3"
+  expect problem("{lift}0.20 0.61\n0.22\n0.23 0.66\n") == "line 5: {needs}, but has 1"
+  expect problem("{lift}0.20\n0.61\n0.22\n0.64\n0.23 0.66\n") == "line 4: {needs}, but has 1"
+  expect problem("{lift}0.20 0.61\n0.22 0.64 0.23 0.66\n") == "line 5: {needs}, but has 4"
+
+  drag = """
+    axis speed 10 20
+    axis flap 0 30
+    axis alpha 0 4
+    axis alpha/2 0 4 8
+    table drag over speed flap alpha/2 within 1
+    # speed 10
+    1 2 3 # flap 0
+    4 5 6
+
+    # speed 20
+    7 8
+    9 10 11 12
+    """
+  expect problem(drag)
+    == "line 11: table drag needs 3 values on each line, one for each alpha/2, but has 2"
+}
+
+test "a row's length is given in plain digits, and one is 1 value" {
+  count = each(1, 1000)
+  ticks = List.filled_by(count, i => "{i}").join(" ")
+  values = if count == 1 { "1 value" } else { "1000 values" }
+  expect problem("axis v 1 2\naxis w/fine {ticks}\ntable t over v w/fine within 0\n5 6")
+    == "line 4: table t needs {values} on each line, one for each w/fine, but has 2"
+}
+
+test "a wrong row is reported after a bad number or heading, and before a wrong count" {
+  start = "axis v 1 2\naxis w 1 2\ntable t over v"
+  expect problem("{start} w within 1\n1 2 3\nx")
+    == "line 5: x isn't a number of up to 9 decimal places that fits in 32 bits"
+  expect problem("{start} w within 1\n1 2 3\n3000000000")
+    == "line 5: 3000000000 doesn't fit in 32 bits with 0 decimal places"
+  expect problem("{start} v within 1\n1 2 3\n4")
+    == "line 3: table t has two axes with the same name"
+  expect problem("{start} w within 1\n1 2\n3")
+    == "line 5: table t needs 2 values on each line, one for each w, but has 1"
+  expect problem("{start} w within 1\n1 2") == "line 3: table t needs 4 values, but has 2"
+  expect problem("{start} w within 1\n1\n2\n3") == "line 3: table t needs 4 values, but has 3"
+  expect problem("{start} w within 1") == "line 3: table t needs 4 values, but has 0"
+}
