@@ -1,4 +1,4 @@
-import random
+import random { Rng }
 import ./samples
 
 const example = """
@@ -124,4 +124,63 @@ test "a wrong row is reported after a bad number or heading, and before a wrong 
   expect problem("{start} w within 1\n1 2") == "line 3: table t needs 4 values, but has 2"
   expect problem("{start} w within 1\n1\n2\n3") == "line 3: table t needs 4 values, but has 3"
   expect problem("{start} w within 1") == "line 3: table t needs 4 values, but has 0"
+}
+
+// Splits a table's values into lines: as rows, as a column or at another width, with a few slips.
+fn draw_lines(edit rng: Rng, values: [i32], row_size: Int) -> List<List<i32>> {
+  widths = [1, row_size, row_size, 2 * row_size, rng.between(1, values.size)]
+  (usual, slips) = (widths[rng.below(5)], [0.0, 0.1][rng.below(2)])
+  var lines = List<List<i32>>(), at = 0
+  while at < values.size {
+    line = values[at..].first_items(if rng.chance(slips) { widths[rng.below(5)] } else { usual })
+    lines.push(copy line)
+    at += line.size
+  }
+
+  lines
+}
+
+test "a table of several axes is accepted just in rows or as a column" (seed: u64) {
+  file = samples.random_file(seed)
+  var rng = random.new(seed)
+  for table in file.tables {
+    alone = TableFile { axes: file.axes, tables: [table] }
+    last_axis = file.axes[table.axes[table.axes.size - 1]]
+    row_size = last_axis.ticks.size
+
+    // The axes, a blank line and the heading are as they're shown.
+    var text = show(alone).lines()[..file.axes.size + 2].join("\n") + "\n"
+    var first_misfit: Int? = none
+    lines = draw_lines(edit rng, table.values, row_size)
+    for line in lines {
+      text.add(["", "", "\n", " # 1 2\n"][rng.below(4)])
+      text.add(line.map(value => numbers.show(value, table.places)).join(" "))
+      text.add(["\n", " # 3\n"][rng.below(2)])
+      if line.size != row_size and first_misfit is none { first_misfit = text.count("\n") }
+    }
+
+    if table.axes.size > 1 and lines.size < table.values.size and first_misfit is some(number) {
+      expect problem(text).starts_with("line {number}: table {table.name} needs {row_size} value")
+    } else {
+      expect parse(text) == alone
+    }
+  }
+}
+
+test "rows are never read along an axis of another length" (seed: u64) {
+  file = samples.random_file(seed)
+  for table in file.tables {
+    text = show(TableFile { axes: file.axes, tables: [table] })
+    names = table.axes.map(at => Text(file.axes[at].name))
+    sizes = table.axes.map(at => file.axes[at].ticks.size)
+    last = sizes.size - 1
+    if sizes[last] == 1 { continue }  // Its rows make a column.
+
+    for other in 0..last {
+      var swapped = copy names
+      swapped.swap(other, last)
+      mistaken = text.replace("over {names.join(" ")}", "over {swapped.join(" ")}")
+      if sizes[other] != sizes[last] { expect parse(mistaken) fails Mistake { .. } }
+    }
+  }
 }
