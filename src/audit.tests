@@ -41,8 +41,8 @@ test "an error far too small for a float is still an error" {
   heading = "table t over a b c d e within 0\n"
   original = names.map(name => "axis {name} -1 0 2147483647\n").join("") + heading
   thinned = names.map(name => "axis {name} -1 2147483647\n").join("") + heading
-  before = text_form.parse(original + "0 ".repeat(242) + "1")
-  after = text_form.parse(thinned + "0 ".repeat(31) + "1")
+  before = text_form.parse(original + "0\n".repeat(242) + "1")
+  after = text_form.parse(thinned + "0\n".repeat(31) + "1")
   expect error_at(grid_of(before, 0), grid_of(after, 0), 121) == 1
   expect check(before, after) fails :tolerance(0)
 }

@@ -13,7 +13,7 @@ fn outline(text: Str) -> Text {
 }
 
 test "a flat table keeps only its ends and essential values" {
-  expect outline("axis x 0 1 2! 3 4\naxis y 0 1 7\ntable t over x y within 0\n" + "5 ".repeat(15))
+  expect outline("axis x 0 1 2! 3 4\naxis y 0 1 7\ntable t over x y within 0\n" + "5\n".repeat(15))
     == "axis x 0 2! 4; axis y 0 7; table t over x y within 0"
 }
 
@@ -25,7 +25,7 @@ test "an axis that no table uses is left alone" {
 test "errors along two axes add up" {
   // Either middle line alone can go, with an error of 1, but without both the center is off by 2.
   start = "axis x 0 1 2\naxis y 0 1 2\ntable t over x y within"
-  values = "0 1 0 1 2 1 0 1 0"
+  values = "0 1 0\n1 2 1\n0 1 0"
   expect outline("{start} 1\n{values}") == "axis x 0 1 2; axis y 0 2; table t over x y within 1"
   expect outline("{start} 2\n{values}") == "axis x 0 2; axis y 0 2; table t over x y within 2"
 }
@@ -33,7 +33,7 @@ test "errors along two axes add up" {
 test "the tolerance is divided between the axes" {
   // Steps of 8 on both axes make 5 by 5 values. Spending it all on one axis leaves 4 by 17 or so.
   line = List.filled_by(33, i => "{i}").join(" ")
-  values = List.filled_by(33 * 33, i => "{(i / 33).pow(2) + (i % 33).pow(2)}").join(" ")
+  values = List.filled_by(33 * 33, i => "{(i / 33).pow(2) + (i % 33).pow(2)}").join("\n")
   expect outline("axis x {line}\naxis y {line}\ntable t over x y within 32\n{values}")
     == "axis x 0 8 16 24 32; axis y 0 8 16 24 32; table t over x y within 32"
 }
@@ -44,13 +44,22 @@ test "a line goes from one list of an axis, though the others stay as they are" 
     axis x 29 30 33 49
     axis y 6 36 47
     table a over y x within 3
-      0 0 14 81  0 94 103 168  0 124 138 203
+      0 0 14 81
+      0 94 103 168
+      0 124 138 203
     table b over y x within 0
-      0 0 0 0  -30 -30 -30 -30  -8 -8 -8 -8
+      0 0 0 0
+      -30 -30 -30 -30
+      -8 -8 -8 -8
     table c over y x within 0
-      0 0 0 0  0 0 0 0  0 0 0 0
+      0 0 0 0
+      0 0 0 0
+      0 0 0 0
     table d over x y within 9
-      0 120 131  0 120 131  0 120 131  0 120 131
+      0 120 131
+      0 120 131
+      0 120 131
+      0 120 131
     """
   expect outline(text).starts_with("axis x 29 30 49; axis y 6 36 47; axis x/2 29 49; table")
 }
@@ -106,8 +115,8 @@ test "tables that began on different axes never share a list, even if those are 
 
 // A table over x that's flat but for a bump at each of these lines, in each of its `rows`.
 fn bumpy(name: Str, bumps: [Int], rows: Int = 1) -> Text {
-  row = List.filled_by(9, line => if bumps.has(line) { "9 " } else { "0 " }).join("")
-  "table {name} over {if rows > 1 { "y x" } else { "x" }} within 0\n{row.repeat(rows)}\n"
+  row = List.filled_by(9, line => if bumps.has(line) { "9" } else { "0" }).join(" ") + "\n"
+  "table {name} over {if rows > 1 { "y x" } else { "x" }} within 0\n{row.repeat(rows)}"
 }
 
 const nine_lines = "axis x 0 1 2 3 4 5 6 7 8\n"
