@@ -1,9 +1,7 @@
 # Notes
 
 ## Open questions about the spec
-- **Should `pack` insist on one row of a table to a line?** It only counts the values, so they may
-  be laid out in any way. But a table that's written with its axes swapped is then accepted, with
-  its values at the wrong points.
+None.
 
 ## Rules that must always hold
 1. At every original grid point, the new table is within its tolerance of the original value, by
@@ -16,6 +14,8 @@
 6. The errors that the report calls the worst are the worst, and are where it says.
 7. The original is never overwritten, and a run that fails leaves no half-written file. The limits
    that README.md gives for saving are accepted.
+8. `pack` never accepts a table of several axes unless it has one row to a line, or is a column.
+9. Whatever `unpack` prints packs back to the same bytes.
 
 ## Other rules
 - The layout that this program defines is the students' format. It holds fixed-point numbers, so
@@ -40,6 +40,9 @@
 - A name is 1 to 255 bytes of printable UTF-8, with no space, `/` or `#`. Tables have different
   names. A table has 1 to 255 axes, which have different names too.
 - In the text form, a line ends with LF, CR LF or CR.
+- `pack` names a table's first line that isn't one row, and the last axis as the heading wrote it.
+  A mistake in the table's heading or numbers is reported before that. A wrong total count, or a
+  name that an earlier table has, is reported only after it.
 - `pack` gives an axis or a table the most decimal places that any of its numbers has, counting a
   table's tolerance. It refuses a number that doesn't then fit in 32 bits. Digits that an exponent
   moves in front of the point aren't decimal places, so `1.013250e+05` has one.

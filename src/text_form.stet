@@ -9,8 +9,9 @@
 //     0.22 0.64
 //     0.23 0.66
 //
-// Numbers may go on over any number of lines. Axes with the same name are told apart by a label,
-// such as speed/2, and a line that says `thinned` marks a file that has been thinned.
+// A table of several axes has one row on each line, or is a single column. Other numbers may be
+// laid out in any way. Axes with the same name are told apart by a label, such as speed/2, and a
+// line that says `thinned` marks a file that has been thinned.
 import ./numbers { Number }
 import ./tables { Axis, Builder, Misfit, Name, Places, Table, TableFile, Tick }
 
@@ -38,7 +39,12 @@ pub fn parse(text: Str) -> TableFile fails Mistake {
       "table" => {
         table = parse_table(section, positions)
         name = copy table.name
-        builder.add_table(table) catch misfit {
+        {
+          // Rows mean nothing unless the axes make a grid, so a wrong heading is reported first.
+          _ = builder.value_count(table.axes)
+          check_rows(section, table.axes.map(at => builder.axes[at].ticks.size))
+          builder.add_table(table)
+        } catch Misfit(misfit) {
           fail mistake(section.keyword, "table {name} {misfit}")
         }
       }
@@ -105,6 +111,22 @@ fn parse_table(section: Section, positions: Map<Text, Size>) -> Table {
     else fail mistake(within, "a tolerance is from 0 to {numbers.show(u32.max_value(), places)}")
   values = List.filled_by(written.size, i => stored_value(section.body[i], written[i], places))
   Table { name, places, tolerance, axes, values }
+}
+
+// Refuses a table of several axes unless it has one row on each line, or is a single column. Its
+// values would add up even if the heading had the axes in the wrong order, but its rows may not.
+fn check_rows(section: Section, axis_sizes: [Int]) {
+  lines = section.body.chunks_by(word => word.line)
+  if axis_sizes.size == 1 or lines.all(line => line.size == 1) { return }
+
+  row_size = axis_sizes[axis_sizes.size - 1]
+  wrong = lines.first_where(line => line.size != row_size) else return
+  (name, last_axis) = (section.heading[0].text, section.heading[section.heading.size - 3].text)
+  row = if row_size == 1 { "1 value" } else { "{row_size} values" }
+  fail mistake(
+    wrong[0],
+    "table {name} needs {row} on each line, one for each {last_axis}, but has {wrong.size}",
+  )
 }
 
 fn parse_name(word: Word) -> Name {

@@ -9,7 +9,8 @@ const example = """
 
   table lift over speed flap within 0.01
     0.2 0.615
-    0.22 0.64 -1 2
+    0.22 0.64
+    -1 2
   """
 
 fn problem(text: Str) -> Text {
