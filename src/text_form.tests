@@ -185,3 +185,12 @@ test "rows are never read along an axis of another length" (seed: u64) {
     }
   }
 }
+
+test "a stray ! is explained, and a doubled one is quoted" {
+  expect problem("axis speed 10 15 ! 20\n")
+    == "line 1: a ! goes straight after its value, with no space"
+  expect problem("axis speed 10 15\n! 20\n")
+    == "line 2: a ! goes straight after its value, with no space"
+  expect problem("axis speed 10 15!! 20\n")
+    == "line 1: 15!! isn't a number of up to 9 decimal places that fits in 32 bits"
+}
