@@ -194,3 +194,19 @@ test "a stray ! is explained, and a doubled one is quoted" {
   expect problem("axis speed 10 15!! 20\n")
     == "line 1: 15!! isn't a number of up to 9 decimal places that fits in 32 bits"
 }
+
+test "a bad word is quoted as it was written, wherever a number belongs" {
+  word = each("", "!", "15", "x", "1,5", "1e-10", "1e30") + each("", "!", "!!", "!5")
+  if word is "" | "!" | "15" | "15!" { return }
+
+  table = "axis v 1 2\ntable t over v within"
+  start = each("\n\naxis v 10", "axis v\n10\n", "\n{table}", "{table} 1\n5")
+  expect problem("{start} {word}")
+    == "line 3: {word} isn't a number of up to 9 decimal places that fits in 32 bits"
+}
+
+test "so is an essential value that's too large or too small" {
+  expect problem("axis v 3000000000!")
+    == "line 1: 3000000000! doesn't fit in 32 bits with 0 decimal places"
+  expect problem("axis v 2 1!") == "line 1: 1! isn't above the value before it"
+}
