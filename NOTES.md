@@ -43,6 +43,8 @@ None.
 - `pack` names a table's first line that isn't one row, and the last axis as the heading wrote it.
   A mistake in the table's heading or numbers is reported before that. A wrong total count, or a
   name that an earlier table has, is reported only after it.
+- A bad value in an axis is quoted as it was written. A `!` on its own is told to go straight after
+  its value.
 - `pack` gives an axis or a table the most decimal places that any of its numbers has, counting a
   table's tolerance. It refuses a number that doesn't then fit in 32 bits. Digits that an exponent
   moves in front of the point aren't decimal places, so `1.013250e+05` has one.

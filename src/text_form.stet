@@ -76,7 +76,7 @@ fn parse_axis(section: Section) -> Axis {
   name = parse_name(Word { ..label, text: label.text.cut('/').0 })
   words = (copy section.heading[1..]) + section.body
   if words.is_empty() { fail mistake(label, "axis {name} has no values") }
-  written = words.map(word => parse_number(Word { ..word, text: word.text.trim_suffix("!") }))
+  written = words.map(word => parse_axis_value(word))
   places = most_places(written)
 
   var ticks = List<Tick>()
@@ -134,11 +134,19 @@ fn parse_name(word: Word) -> Name {
     else fail mistake(word, "a name has 1 to {tables.max_name_bytes} printable bytes, and no /")
 }
 
-fn parse_number(word: Word) -> Number {
-  numbers.parse(word.text) else fail mistake(
-    word,
-    "{word.text} isn't a number of up to 9 decimal places that fits in 32 bits",
-  )
+fn parse_number(word: Word) -> Number { numbers.parse(word.text) else fail not_a_number(word) }
+
+// Reads a number that may have a ! after it.
+fn parse_axis_value(word: Word) -> Number {
+  if word.text == "!" {
+    fail mistake(word, "a ! goes straight after its value, with no space")
+  }
+
+  numbers.parse(word.text.trim_suffix("!")) else fail not_a_number(word)
+}
+
+fn not_a_number(word: Word) -> Mistake {
+  mistake(word, "{word.text} isn't a number of up to 9 decimal places that fits in 32 bits")
 }
 
 fn most_places(written: [Number]) -> Places { written.map(number => number.places).max() else 0 }
