@@ -85,8 +85,7 @@ fn thin_file(input: Path, output: Path, worst: Size) {
   thinned = binary.decode(bytes) catch e { panic("the new file can't be read: {e}") }
   errors = audit.check(original, thinned) catch e { panic("the new file failed its check: {e}") }
 
-  refuse_to_overwrite(input, output)
-  save(output, bytes)
+  save(output, bytes, input)
   print(report.size_line(bytes.size, binary.file_size(original)))
   print(report.sections(original, thinned, errors, worst).join(""))
 }
@@ -95,8 +94,7 @@ fn pack(text_path: Path, output: Path) {
   text = io.read_text(text_path) catch e { fail Failure.bad_input(e.unquoted()) }
   file = text_form.parse(text) catch e { fail Failure.bad_input("{text_path.display()}: {e}") }
   bytes = binary.encode(file)
-  refuse_to_overwrite(text_path, output)
-  save(output, bytes)
+  save(output, bytes, text_path)
   print("Wrote {bytes.size} bytes.\n")
 }
 
@@ -111,8 +109,7 @@ fn load(path: Path) -> TableFile {
   binary.decode(bytes) catch e { fail Failure.bad_input("{path.display()}: {e}") }
 }
 
-// Call this just before saving, since a link could be made during a long search. The input has been
-// read by then, so a path that can't be looked up is the output.
+// The input has been read by now, so a path that can't be looked up is the output.
 fn refuse_to_overwrite(input: Path, output: Path) {
   claim if succeeds {
     last io.is_same_file(a, b) returned false and a == input and b == output
@@ -124,11 +121,16 @@ fn refuse_to_overwrite(input: Path, output: Path) {
   }
 }
 
-fn save(path: Path, bytes: [u8]) {
-  claim before io.save(to, saved, is_durable) { to == path and saved == bytes and is_durable }
+fn save(output: Path, bytes: [u8], input: Path) {
+  claim before io.save(to, saved, is_durable) { to == output and saved == bytes and is_durable }
   claim if succeeds { io.save returned _ }
 
-  io.save(path, bytes) catch e { fail Failure.write_failed(e.unquoted()) }
+  // A link to the input could be made during a long search. So only a check that's made in this
+  // call counts, when the bytes are ready.
+  claim before io.save(to, _, _) { last io.is_same_file(input, to) returned false }
+
+  refuse_to_overwrite(input, output)
+  io.save(output, bytes) catch e { fail Failure.write_failed(e.unquoted()) }
 }
 
 fn print(text: Str) {

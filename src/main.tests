@@ -122,6 +122,8 @@ test "thin won't replace its input, or spend a tolerance twice" with scenarios {
   with_tool(() => {
     expect run_command("thin wing.aero wing.aero")
       == refusal(2, "the output would overwrite the input")
+    expect run_command("thin wing.aero ./wing.aero")
+      == refusal(2, "the output would overwrite the input")
     expect run_command("unpack wing.aero").stdout == wing
 
     expect run_command("thin wing.aero once").exit_code == 0
