@@ -1,12 +1,15 @@
 # Notes
 
 ## Open questions about the spec
-None.
+- Which plain runs does "no longer than about twenty plain ones" mean? It's taken as plain runs at
+  the levels that `--fit` tries. A plain run's time depends a lot on the tolerances, so making even
+  the chosen level's file can take more than twenty times as long as making level 100's.
 
 ## Rules that must always hold
 1. At every original grid point, the new table is within its tolerance of the original value, by
-   exact interpolation.
-2. Every table keeps both ends of each of its axes, and every value marked as essential.
+   exact interpolation. That's the tolerance that the new file and the report give for it.
+2. Every table keeps both ends of each of its axes, and every value marked as essential, at every
+   level.
 3. The size in the report is the size of the written file, to the byte.
 4. Thinning only removes grid lines. It loses no table, and changes no value that it keeps.
 5. The new file is never larger than the original. A table gets its own axis when the search finds
@@ -16,6 +19,9 @@ None.
    that README.md gives for saving are accepted.
 8. `pack` never accepts a table of several axes unless it has one row to a line, or is a column.
 9. Whatever `unpack` prints packs back to the same bytes.
+10. A file written with `--fit` is never larger than the bytes asked for.
+11. No tolerance is loosened beyond what `--up-to` allows, and a held table's never changes. Without
+    `--fit`, none changes.
 
 ## Other rules
 - The layout that this program defines is the students' format. It holds fixed-point numbers, so
@@ -53,3 +59,18 @@ None.
   tolerance is rounded up to a whole percent.
 - An output file that exists already is replaced.
 - The file is saved before the report is printed, so it's there in full even if printing fails.
+- A level's file is, byte for byte, what plain `thin` writes for an input with that level's
+  tolerances.
+- If level 100 fits, `--fit` chooses from 0 to 100. Otherwise, if the highest allowed level fits, it
+  chooses from 101 to that. If neither fits it exits with 4, even if some other level would fit.
+- The chosen level fits, and is 0 or is just above one that doesn't. Sizes don't always fall as
+  levels rise, so it may not be the lowest that fits, but it's the same on every run. The same goes
+  for the level that exit code 4's message suggests, which always works as `--up-to`.
+- If levels 100 and 0 both fit, 0 is chosen, even if every table is held.
+- `--fit` has no upper limit. Holding a table twice is the same as holding it once.
+- An input that can't be used is reported before a `--hold` that names no table, and only the first
+  such name is reported. The output is only looked at once a level fits, so exit code 4 comes before
+  an output that's the input or can't be written.
+- "Over the original tolerance" counts the original grid points whose exact error is larger than the
+  input's tolerance, and not equal to it. Just the tables whose tolerance rose have that line, so
+  one that rounds back to what it was doesn't.
