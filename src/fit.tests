@@ -1,0 +1,72 @@
+import random
+
+fn goal(room: Size, up_to: Ceiling) -> Goal {
+  Goal { room: Integer.from_int(room), up_to, held: [] }
+}
+
+// Sizes that fall by a byte at each level, down to 1.
+fn falling(level: Level) -> Int { 10_001 - level }
+
+test "where sizes only fall, it finds the lowest level that fits, in at most 17 tries" {
+  up_to = each(100, 101, 150, 9999, 10_000)
+  for lowest in 0..=10_000 {
+    var tried = List<Int>()
+    found = goal(falling(lowest), up_to).search(level => {
+      tried.push(level)
+      falling(level)
+    }) catch e {
+      expect e == :at_ceiling(falling(up_to), up_to, lowest)
+      up_to
+    }
+
+    expect found == min(lowest, up_to)
+    expect tried.size <= 17 and Set.of(tried).size == tried.size
+  }
+}
+
+test "if the highest level doesn't fit, it gives that level's size" {
+  expect goal(0, each(100, 150, 10_000)).search(falling) fails :even_at_highest(1)
+}
+
+test "nothing is loosened if level 100 fits, even if no other does" {
+  expect goal(1, each(100, 10_000)).search(level => if level == 100 { 1 } else { 2 }) == 100
+}
+
+test "level 0 is chosen if it fits and level 100 does" {
+  expect goal(1, 100).search(level => if level % 100 == 0 { 1 } else { 2 }) == 0
+}
+
+test "it fails if neither level 100 nor the ceiling fits, even if all the others do" {
+  expect goal(1, 200).search(level => if level is 100 | 200 { level } else { 1 }) fails :at_ceiling(
+    200,
+    200,
+    201,
+  )
+}
+
+test "the rules hold where sizes rise and fall at random" (seed: u64, up_to: Ceiling) {
+  var rng = random.new(seed)
+  sizes = List.filled_by(10_001, _ => rng.between(1, 9))
+  for room in 0..=9 {
+    found = goal(room, up_to).search(level => sizes[level]) catch e {
+      expect sizes[100] > room and sizes[up_to] > room
+      match e {
+        :even_at_highest(size) => expect size == sizes[10_000] and size > room
+        :at_ceiling(size, ceiling, would_fit) => {
+          expect size == sizes[up_to] and ceiling == up_to and sizes[10_000] <= room
+          expect would_fit > up_to and sizes[would_fit] <= room < sizes[would_fit - 1]
+          expect goal(room, would_fit).search(level => sizes[level]) succeeds
+        }
+      }
+
+      continue
+    }
+
+    expect sizes[found] <= room and (found == 0 or sizes[found - 1] > room)
+    expect if sizes[100] <= room {
+      found <= 100
+    } else {
+      sizes[up_to] <= room and 100 < found <= up_to
+    }
+  }
+}
