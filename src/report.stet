@@ -11,7 +11,8 @@ pub fn size_line(written: Size, original: Size) -> Text {
   "Wrote {written} bytes, down from {original}.\n"
 }
 
-// Returns a section about each table. `errors` are those that the audit found.
+// Returns a section about each table. `original` has the input's tolerances, and `thinned` has
+// those that were used. `errors` are those that the audit found.
 pub fn sections(
   original: TableFile,
   thinned: TableFile,
@@ -28,7 +29,13 @@ pub fn sections(
   claim every at, table in original.tables {
     result[at].starts_with("\n{table.name}: ")
       and result[at].ends_with(
-        worst_errors(table, grid_of(original, at), grid_of(thinned, at), errors[at], count)
+        worst_errors(
+          thinned.tables[at],
+          grid_of(original, at),
+          grid_of(thinned, at),
+          errors[at],
+          count,
+        )
       )
   }
 
@@ -48,16 +55,33 @@ pub fn sections(
     })
 
     axes = unicode.format_table(rows, [:left, :right])
-    worst = worst_errors(before, grid_of(original, at), grid_of(thinned, at), errors[at], count)
-    out.push("\n{heading(before, after)}\n{axes}{worst}")
+    over = over_line(before, after, errors[at])
+    worst = worst_errors(after, grid_of(original, at), grid_of(thinned, at), errors[at], count)
+    out.push("\n{heading(before, after)}\n{axes}{over}{worst}")
   }
 
   out
 }
 
 fn heading(before: Table, after: Table) -> Text {
-  tolerance = numbers.show(before.tolerance, before.places)
+  tolerance = numbers.show(after.tolerance, after.places) + tolerance_change(before, after)
   "{before.name}: {after.values.size} of {before.values.size} values kept, tolerance {tolerance}"
+}
+
+fn tolerance_change(before: Table, after: Table) -> Text {
+  if after.tolerance == before.tolerance { return "" }
+  change = if after.tolerance < before.tolerance { "tightened" } else { "loosened" }
+  ", {change} from {numbers.show(before.tolerance, before.places)}"
+}
+
+// Returns the line that says what loosening cost a table, or nothing if it wasn't loosened.
+fn over_line(before: Table, after: Table, errors: [Int]) -> Text {
+  if after.tolerance <= before.tolerance { return "" }
+
+  // The errors are rounded away from zero, so one is over the limit just if the exact error is.
+  limit = Int(before.tolerance) * steps_per_unit
+  count = errors.count(error => error.abs() > limit)
+  "  Over the original tolerance: {count} of {errors.size} points\n"
 }
 
 fn sharing(user_count: Int) -> Text {

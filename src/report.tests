@@ -1,4 +1,5 @@
 import big { Integer }
+import ./levels { Level }
 import ./plain
 import ./samples
 import ./thin
@@ -26,6 +27,7 @@ test "shared axes and exact tables are described" {
 // Returns the cells of every row that a table's list could have, with the worst first.
 fn plain_rows(original: TableFile, thinned: TableFile, at: Size) -> List<Text> {
   table = original.tables[at]
+  tolerance = thinned.tables[at].tolerance
   var rows = List<(Integer, Integer, Text)>()
   for index, point in plain.points(original, table) {
     (numerator, denominator) = plain.value_at(thinned, thinned.tables[at], point)
@@ -33,7 +35,7 @@ fn plain_rows(original: TableFile, thinned: TableFile, at: Size) -> List<Text> {
     if difference.is_zero() { continue }
 
     error = rounded_up(difference.mul_int(1000), denominator)
-    percent = rounded_up(difference.abs().mul_int(100), denominator.mul_int(table.tolerance))
+    percent = rounded_up(difference.abs().mul_int(100), denominator.mul_int(tolerance))
     place =
       List.filled_by(point.size, d => numbers.show(point[d], original.axes[table.axes[d]].places))
     value = numbers.show(table.values[index], table.places)
@@ -53,8 +55,17 @@ fn rounded_up(top: Integer, bottom: Integer) -> Int {
 
 test "the printed points and errors are the plain version's worst" (seed: u64) {
   original = samples.random_file(seed)
-  thinned = thin.thin(original)
-  errors = audit.check(original, thinned)
+  expect_plain_rows(original, original)
+}
+
+test "so they are at any level" (seed: u64, level: Level) {
+  original = samples.random_file(seed)
+  expect_plain_rows(original, levels.apply(original, level, ["t1"]))
+}
+
+fn expect_plain_rows(original: TableFile, scaled: TableFile) {
+  thinned = thin.thin(scaled)
+  errors = audit.check(scaled, thinned)
   for at, table in original.tables {
     rows = plain_rows(original, thinned, at)
     names = table.axes.map(axis => Text(original.axes[axis].name)).join(" ")
@@ -70,4 +81,28 @@ test "the printed points and errors are the plain version's worst" (seed: u64) {
       }
     }
   }
+}
+
+// Returns each table's section at a level, with no list of errors.
+fn sections_at(original: TableFile, level: Level) -> List<Text> {
+  scaled = levels.apply(original, level, [])
+  thinned = thin.thin(scaled)
+  sections(original, thinned, audit.check(scaled, thinned), 0)
+}
+
+test "a heading says how the tolerance changed, and only a loosened table has a count" {
+  file = text_form.parse("axis x 0 1 2\ntable t over x within 0.4\n1 2 3")
+  (start, axes) = ("\nt: 2 of 3 values kept, tolerance", "  x  2 of 3 kept  its own axis\n")
+  expect sections_at(file, 0) == ["{start} 0.0, tightened from 0.4\n{axes}"]
+  expect sections_at(file, 99) == ["{start} 0.3, tightened from 0.4\n{axes}"]
+  expect sections_at(file, 124) == ["{start} 0.4\n{axes}"]
+  expect sections_at(file, 125)
+    == ["{start} 0.5, loosened from 0.4\n{axes}  Over the original tolerance: 0 of 3 points\n"]
+}
+
+test "an error that equals the original tolerance isn't counted, but one just over it is" {
+  // The errors at 1 and 2 are 1 + last / 1,000,000 and -1 + 2 * last / 1,000,000.
+  (last, count) = each((0, 0), (1, 1), (-1, 1))
+  file = text_form.parse("axis x 0 1 2 1000000\ntable t over x within 1\n0 -1 1 {last}")
+  expect sections_at(file, 200)[0].ends_with("original tolerance: {count} of 4 points\n")
 }
