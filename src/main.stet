@@ -4,7 +4,9 @@ import io
 import system
 import ./audit
 import ./binary
+import ./fit { Ceiling, Goal, Room }
 import ./layout
+import ./levels { Level }
 import ./report
 import ./tables { TableFile }
 import ./text_form
@@ -17,14 +19,30 @@ type Command =
   | unpack(input: cli.File)  // print a binary table file in its text form
 
 data ThinOptions {
-  worst: Size = 3,  // list the N worst errors of each table
+  worst: Size = 3,          // list the N worst errors of each table
+  room: Room?,              // scale the tolerances so that the file just fits in this many bytes
+  up_to: Ceiling?,          // the highest percent that --fit may scale to, 100 by default
+  held: List<cli.AnyText>,  // have --fit keep this table's tolerance as it is
 }
+  where room is not none or up_to is none, "--up-to needs --fit",
+    room is not none or held.is_empty(), "--hold needs --fit"
 
 Command is cli.Cli
-ThinOptions is cli.Cli { worst as "--worst N" }
+
+ThinOptions is cli.Cli {
+  worst as "--worst N", room as "--fit BYTES", up_to as "--up-to PERCENT", held as "--hold TABLE"
+}
+
+fn ThinOptions.goal(self) -> Goal? {
+  Goal {
+    room: try @room,
+    up_to: @up_to else levels.unchanged,
+    held: @held.map(name => name.text()),
+  }
+}
 
 // The ways that a run can fail. Each one holds the message for the user.
-type Failure = bad_input(Text) | bad_arguments(Text) | write_failed(Text)
+type Failure = bad_input(Text) | bad_arguments(Text) | write_failed(Text) | too_large(Text)
 
 // Nothing is written except by `save`, and that does nothing to a file but save it whole.
 claim never uses files except [files.read, save]
@@ -38,7 +56,7 @@ claim before io.save(to, _, _) {
     and every io.read_text(from, _) returned _ { from == input }
 }
 
-fn thin_file(input: Path, output: Path, worst: Size) {
+fn thin_file(input: Path, output: Path, worst: Size, goal: Goal?) {
   // What's saved is the layout of tables that keep every promise to those in the input.
   claim before save(to, saved) {
     to == output
@@ -80,14 +98,28 @@ fn thin_file(input: Path, output: Path, worst: Size) {
     fail Failure.bad_input("{input.display()}: already thinned, so start from its original")
   }
 
+  level = if goal is some(wanted) { fit_level(input, original, wanted) } else { levels.unchanged }
+  scaled = levels.apply(original, level, goal?.held else [])
+
   // What's checked is read back from the very bytes that will be saved.
-  bytes = binary.encode(thin.thin(original))
+  bytes = binary.encode(thin.thin(scaled))
   thinned = binary.decode(bytes) catch e { panic("the new file can't be read: {e}") }
-  errors = audit.check(original, thinned) catch e { panic("the new file failed its check: {e}") }
+  errors = audit.check(scaled, thinned) catch e { panic("the new file failed its check: {e}") }
 
   save(output, bytes, input)
   print(report.size_line(bytes.size, binary.file_size(original)))
+  if goal is some(wanted) { print(report.fit_line(bytes.size, wanted.room, level)) }
   print(report.sections(original, thinned, errors, worst).join(""))
+}
+
+fn fit_level(input: Path, file: TableFile, goal: Goal) -> Level {
+  for name in goal.held {
+    if not file.tables.any(table => table.name == name) {
+      fail Failure.bad_arguments("--hold: {input.display()} has no table called {name}")
+    }
+  }
+
+  fit.choose_level(file, goal) catch e { fail Failure.too_large("{input.display()}: {e}") }
 }
 
 fn pack(text_path: Path, output: Path) {
@@ -141,7 +173,8 @@ fn print(text: Str) {
 
 fn run(command: Command) {
   match command {
-    :thin(input, output, options) => thin_file(input.path(), output.path(), options.worst)
+    :thin(input, output, options) =>
+      thin_file(input.path(), output.path(), options.worst, options.goal())
     :pack(text, output) => pack(text.path(), output.path())
     :unpack(input) => print(text_form.show(load(input.path())))
   }
@@ -158,6 +191,7 @@ fn main() -> u8 {
       :bad_input(message) => report_error(1, message)
       :bad_arguments(message) => report_error(2, message)
       :write_failed(message) => report_error(3, message)
+      :too_large(message) => report_error(4, message)
     }
   }
 

@@ -186,3 +186,173 @@ test "a pasted column is packed, and unpacks as rows" with scenarios {
     expect run_command("unpack in.aero") == CommandResult { stdout: expected }
   })
 }
+
+// Runs a test's commands on a machine that has two small curves in in.aero.
+fn with_curves(scene: fn()) {
+  text = """
+    axis alpha 0 2 4 6 8
+    axis speed 10 20 30
+    table lift over alpha within 0.10
+    0.00 0.40 0.75 1.00 1.01
+    table drag over speed within 0.004
+    0.030 0.020 0.021
+
+    """
+
+  with_tool(() => {
+    scenarios.write_file("in.txt", text)
+    expect run_command("pack in.txt in.aero") == CommandResult { stdout: "Wrote 136 bytes.\n" }
+    scene()
+  })
+}
+
+test "spare room tightens the tolerances" with scenarios {
+  expected = """
+    Wrote 128 bytes, down from 136.
+    Fits in 130 bytes with 2 to spare, at 30% of the tolerances.
+
+    lift: 4 of 5 values kept, tolerance 0.03, tightened from 0.10
+      alpha  4 of 5 kept  its own axis
+      Worst errors:
+        alpha  original      new     error  of tolerance
+            2      0.40  0.37500  -0.02500           84%
+
+    drag: 3 of 3 values kept, tolerance 0.001, tightened from 0.004
+      speed  3 of 3 kept  its own axis
+      No errors: every original value is met exactly.
+
+    """
+
+  with_curves(() => {
+    expect run_command("thin in.aero out --fit 130") == CommandResult { stdout: expected }
+    expect run_command("thin --up-to 900 --fit 130 in.aero out")
+      == CommandResult { stdout: expected }
+  })
+}
+
+test "a file that doesn't fit is loosened only when that's allowed" with scenarios {
+  expected = """
+    Wrote 112 bytes, down from 136.
+    Fits in 112 bytes with 0 to spare, at 150% of the tolerances.
+
+    lift: 3 of 5 values kept, tolerance 0.15, loosened from 0.10
+      alpha  3 of 5 kept  its own axis
+      Over the original tolerance: 0 of 5 points
+
+    drag: 2 of 3 values kept, tolerance 0.006, loosened from 0.004
+      speed  2 of 3 kept  its own axis
+      Over the original tolerance: 1 of 3 points
+
+    """
+
+  with_curves(() => {
+    expect run_command("thin in.aero out --fit 112")
+      == refusal(4, "in.aero: needs 120 bytes at 100%, but would fit at 150%")
+    expect run_command("thin in.aero out --fit 112 --up-to 149")
+      == refusal(4, "in.aero: needs 120 bytes at 149%, but would fit at 150%")
+    expect read_file_bytes("out") is none
+    expect run_command("thin in.aero out --fit 112 --up-to 150 --worst 0")
+      == CommandResult { stdout: expected }
+  })
+}
+
+test "a held table keeps its tolerance, and the file stores those that were used" with scenarios {
+  expected_report = """
+    Wrote 112 bytes, down from 136.
+    Fits in 115 bytes with 3 to spare, at 250% of the tolerances.
+
+    lift: 2 of 5 values kept, tolerance 0.25, loosened from 0.10
+      alpha  2 of 5 kept  its own axis
+      Over the original tolerance: 3 of 5 points
+      Worst errors:
+        alpha  original      new     error  of tolerance
+            4      0.75  0.50500  -0.24500           98%
+
+    drag: 3 of 3 values kept, tolerance 0.004
+      speed  3 of 3 kept  its own axis
+      No errors: every original value is met exactly.
+
+    """
+
+  expected_file = """
+    thinned
+    axis alpha 0 8
+    axis speed 10 20 30
+
+    table lift over alpha within 0.25
+      0.00 1.01
+
+    table drag over speed within 0.004
+      0.030 0.020 0.021
+
+    """
+
+  with_curves(() => {
+    expect run_command("thin in.aero out --fit 115 --up-to 300 --hold drag --worst 1")
+      == CommandResult { stdout: expected_report }
+    expect run_command("unpack out") == CommandResult { stdout: expected_file }
+  })
+}
+
+test "a file that can't fit leaves the old output as it was" with scenarios {
+  with_curves(() => {
+    scenarios.write_file("out", "old")
+    expect run_command("thin in.aero out --fit 111 --up-to 300 --hold drag")
+      == refusal(4, "in.aero: needs 112 bytes even at 10000%")
+    expect run_command("thin in.aero out --fit 0 --up-to 10000 --hold drag --hold lift")
+      == refusal(4, "in.aero: needs 120 bytes even at 10000%")
+    expect read_file_bytes("out") == "old".bytes
+  })
+}
+
+test "a mistake in the options for fitting is named, and nothing is written" with scenarios {
+  mistakes = [
+    ("--fit -1", "--fit"),
+    ("--fit 130.5", "--fit"),
+    ("--fit 1k", "--fit"),
+    ("--fit=", "--fit"),
+    ("--fit 130 --up-to 99", "--up-to"),
+    ("--fit 130 --up-to 10001", "--up-to"),
+    ("--fit 130 --up-to 150%", "--up-to"),
+    ("--up-to 100", "--up-to needs --fit"),
+    ("--hold lift", "--hold needs --fit"),
+    ("--fit 130 --hold thrust --hold lift", "in.aero has no table called thrust"),
+    ("--fit 0 --hold lift --hold alpha", "in.aero has no table called alpha"),
+  ]
+
+  with_curves(
+    () => for (options, problem) in mistakes {
+      run = run_command("thin in.aero out {options}")
+      expect run.exit_code == 2 and run.stdout == "" and run.stderr.contains(problem)
+      expect read_file_bytes("out") is none
+    }
+  )
+}
+
+test "there's no limit on the room" with scenarios {
+  with_curves(() => {
+    expect run_command("thin in.aero out --fit 100000000000000000136").stdout.lines()[1]
+      == "Fits in 100000000000000000136 bytes with 100000000000000000000 to spare, "
+        + "at 0% of the tolerances."
+  })
+}
+
+test "a table with any name can be held" with scenarios {
+  with_tool(
+    () => for name in ["-Cm", "α", "a,b=c"] {
+      scenarios.write_file("in.txt", "axis x 0 1\ntable {name} over x within 5\n1 2")
+      expect run_command("pack in.txt in").exit_code == 0
+      expect run_command("thin in out --fit 99 --hold {name}").stdout.contains("tolerance 5\n")
+    }
+  )
+}
+
+test "a fitted file can't replace its input, or be fitted again" with scenarios {
+  with_curves(() => {
+    expect run_command("thin in.aero ./in.aero --fit 130")
+      == refusal(2, "the output would overwrite the input")
+    expect run_command("thin in.aero once --fit 130").exit_code == 0
+    expect run_command("thin once twice --fit 130")
+      == refusal(1, "once: already thinned, so start from its original")
+  })
+}

@@ -1,6 +1,8 @@
 // What the thin command tells its user.
 import unicode { Align }
 import ./audit { are_errors_of, steps_per_unit }
+import ./fit { Room }
+import ./levels { Level }
 import ./lookup { Grid, grid_of }
 import ./numbers
 import ./ranking
@@ -9,6 +11,10 @@ import ./text_form
 
 pub fn size_line(written: Size, original: Size) -> Text {
   "Wrote {written} bytes, down from {original}.\n"
+}
+
+pub fn fit_line(written: Size, room: Room, level: Level) -> Text {
+  "Fits in {room} bytes with {room.sub_int(written)} to spare, at {level}% of the tolerances.\n"
 }
 
 // Returns a section about each table. `original` has the input's tolerances, and `thinned` has
