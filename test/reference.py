@@ -9,10 +9,12 @@ import itertools
 import math
 import os
 import random
+import re
 import struct
 import subprocess
 import zlib
 from collections import namedtuple
+from decimal import Decimal
 from fractions import Fraction
 from pathlib import Path
 
@@ -108,9 +110,20 @@ def draw_file(rng):
     return File(0, axes, tables)
 
 
-def check_table(original, thinned, at, section, count):
+def at_level(file, level, held):
+    def scale(table):
+        return table._replace(tolerance=min(table.tolerance * level // 100, 2**32 - 1))
+
+    return file._replace(tables=[t if t.name in held else scale(t) for t in file.tables])
+
+
+def show_tolerance(table):
+    return f"{Decimal(table.tolerance).scaleb(-table.places):f}"
+
+
+def check_table(original, thinned, at, section, count, tolerance):
     before, after = original.tables[at], thinned.tables[at]
-    assert before[:3] == after[:3] and len(before.axes) == len(after.axes)
+    assert (*before[:2], tolerance) == after[:3] and len(before.axes) == len(after.axes)
     old_axes = [original.axes[axis] for axis in before.axes]
     new_axes = [thinned.axes[axis] for axis in after.axes]
     for old, new in zip(old_axes, new_axes):
@@ -120,47 +133,115 @@ def check_table(original, thinned, at, section, count):
     was, now = grid(original, before), grid(thinned, after)
     assert now.items() <= was.items(), "a kept point is new, or has changed"
     errors = {point: interpolate(new_axes, now, point) - value for point, value in was.items()}
-    assert max(map(abs, errors.values())) <= before.tolerance
+    assert max(map(abs, errors.values())) <= tolerance
 
     def row(point):
         error, unit = errors[point], Fraction(1, 10**before.places)
         shown = Fraction(math.ceil(abs(error) * 1000), 1000) * (1 if error > 0 else -1)
         place = [Fraction(x, 10**axis.places) for x, axis in zip(point, old_axes)]
-        percent = math.ceil(100 * abs(error) / before.tolerance)
+        percent = math.ceil(100 * abs(error) / tolerance)
         return place + [was[point] * unit, (was[point] + shown) * unit, shown * unit, percent]
 
     worst = sorted((point for point in was if errors[point]), key=lambda point: -abs(errors[point]))
     lines = section.splitlines()
     printed = [list(map(Fraction, line[:-1].split())) for line in lines if line.endswith("%")]
-    assert lines[0].startswith(f"{before.name}: {len(now)} of {len(was)} values kept")
     assert printed == [row(point) for point in worst[:count]], section
+
+    heading = f"{before.name}: {len(now)} of {len(was)} values kept"
+    heading += f", tolerance {show_tolerance(after)}"
+    if tolerance < before.tolerance:
+        heading += f", tightened from {show_tolerance(before)}"
+    if tolerance > before.tolerance:
+        heading += f", loosened from {show_tolerance(before)}"
+        over = sum(abs(error) > before.tolerance for error in errors.values())
+        over_line = lines.pop(1 + len(new_axes))
+        assert over_line == f"  Over the original tolerance: {over} of {len(was)} points"
+    assert lines[0] == heading and not any("Over the" in line for line in lines), section
+
+
+def thin(*words):
+    command = [os.environ["PROGRAM"], "thin", *map(str, words)]
+    return subprocess.run(command, capture_output=True, encoding="utf-8")
 
 
 def check(original, count):
-    given = encode(original)
-    Path("in").write_bytes(given)
-    command = [os.environ["PROGRAM"], "thin", "in", "out", "--worst", str(count)]
-    report = subprocess.run(command, stdout=subprocess.PIPE, check=True).stdout.decode()
+    Path("in").write_bytes(encode(original))
+    check_success(thin("in", "out", "--worst", count), original, original, count, "")
 
-    written = Path("out").read_bytes()
+
+def check_success(run, original, scaled, count, fit_line):
+    assert run.returncode == 0, run.stderr
+    given, written = encode(original), Path("out").read_bytes()
     thinned = decode(written)
     assert Path("in").read_bytes() == given
     assert thinned.is_thinned == 1 and len(written) <= len(given)
 
-    size_line, *sections = report.split("\n\n")
-    assert size_line == f"Wrote {len(written)} bytes, down from {len(given)}."
+    top, *sections = run.stdout.split("\n\n")
+    assert top == f"Wrote {len(written)} bytes, down from {len(given)}.{fit_line}"
     assert len(sections) == len(thinned.tables) == len(original.tables)
     for at, section in enumerate(sections):
-        check_table(original, thinned, at, section, count)
+        check_table(original, thinned, at, section, count, scaled.tables[at].tolerance)
+
+
+def check_fit(original, rng):
+    """Judges a run with --fit by plain runs on scaled inputs. Returns which way it ended."""
+    held = [table.name for table in original.tables if rng.random() < 0.25]
+    up_to, count = rng.choice([100, 101, 700, 10000]), rng.choice([0, 3])
+
+    def plain(level):
+        Path("scaled").write_bytes(encode(at_level(original, level, held)))
+        thin("scaled", "plain").check_returncode()
+        return Path("plain").read_bytes()
+
+    room = len(plain(rng.choice([0, 30, 100, 500, 10000, 10000]))) + rng.choice([-1, 0, 0, 5])
+
+    def fits(level):
+        return len(plain(level)) <= room
+
+    def fit(ceiling):
+        holds = [word for name in held for word in ["--hold", name]]
+        return thin("in", "out", "--worst", count, "--fit", room, "--up-to", ceiling, *holds)
+
+    Path("in").write_bytes(encode(original))
+    Path("out").write_bytes(b"old")
+    run = fit(up_to)
+    if fits(100) or fits(up_to):
+        assert run.returncode == 0, run.stderr
+        level = int(re.search(r"at (\d+)% of the tolerances", run.stdout)[1])
+        assert level <= 100 if fits(100) else 100 < level <= up_to
+        assert fits(level) and (level == 0 or not fits(level - 1))
+        assert Path("out").read_bytes() == plain(level)
+        spare = room - len(plain(level))
+        line = f"\nFits in {room} bytes with {spare} to spare, at {level}% of the tolerances."
+        check_success(run, original, at_level(original, level, held), count, line)
+        assert fit(up_to).stdout == run.stdout
+        return "exact" if level == 0 else "tightened" if level <= 100 else "loosened"
+
+    assert (run.returncode, run.stdout, Path("out").read_bytes()) == (4, "", b"old")
+    if not fits(10000):
+        assert run.stderr == f"thinner: in: needs {len(plain(10000))} bytes even at 10000%\n"
+        return "never fits"
+
+    level = int(re.search(r"would fit at (\d+)%", run.stderr)[1])
+    message = f"needs {len(plain(up_to))} bytes at {up_to}%, but would fit at {level}%"
+    assert run.stderr == f"thinner: in: {message}\n"
+    assert level > up_to and fits(level) and not fits(level - 1)
+    assert fit(level).returncode == 0
+    return "would fit"
 
 
 # The two errors here differ by less than the report shows.
 check(File(0, [Axis("x", 0, [0, 1, 2, 3000], set())], [Table("t", 0, 5, [0], [0, -1, -1, 1])]), 1)
 
+endings = set()
 for seed in range(100):
     rng = random.Random(seed)
     try:
-        check(draw_file(rng), rng.choice([1, 3, 50]))
+        drawn = draw_file(rng)
+        check(drawn, rng.choice([1, 3, 50]))
+        endings.add(check_fit(drawn, rng))
     except Exception:
         print(f"The file drawn from seed {seed} failed.")
         raise
+
+assert endings == {"exact", "tightened", "loosened", "would fit", "never fits"}, endings
