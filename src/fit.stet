@@ -29,6 +29,16 @@ pub TooLarge is Shown {
 
 // Returns a level whose file fits, and which is 0 or is just above one whose file doesn't.
 pub fn choose_level(file: TableFile, goal: Goal) -> Level fails TooLarge {
+  spec room = goal.room.value()
+  spec plain_fits = thinned_size(file, 100, goal.held) <= room
+  claim succeeds == (plain_fits or thinned_size(file, goal.up_to, goal.held) <= room)
+  claim if succeeds {
+    result <= goal.up_to
+      and (result <= 100) == plain_fits
+      and thinned_size(file, result, goal.held) <= room
+      and (result == 0 or thinned_size(file, result - 1, goal.held) > room)
+  }
+
   goal.search(level => thinned_size(file, level, goal.held))
 }
 
@@ -44,6 +54,7 @@ fn Goal.search(self, size_at: fn(Level) -> Int) -> Level fails TooLarge {
   }
 
   allowed_size = if @up_to == levels.unchanged { plain_size } else { size_at(@up_to) }
+  prove allowed_size == size_at(@up_to)
   if @has_room_for(allowed_size) { return @bisect(levels.unchanged, @up_to, size_at) }
 
   highest_size = if @up_to == levels.highest { allowed_size } else { size_at(levels.highest) }
@@ -54,8 +65,14 @@ fn Goal.search(self, size_at: fn(Level) -> Int) -> Level fails TooLarge {
 // Closes in from a level that doesn't fit and a higher one that does, until they're neighbors.
 // That works even where sizes don't fall as levels rise.
 fn Goal.bisect(self, too_low: Level, enough: Level, size_at: fn(Level) -> Int) -> Level {
+  proved require too_low < enough and size_at(enough) <= @room.value() < size_at(too_low)
+  claim too_low < result <= enough and size_at(result) <= @room.value() < size_at(result - 1)
+
   var low: Level = too_low, high: Level = enough
   while high - low > 1 {
+    invariant too_low <= low < high <= enough
+    invariant size_at(high) <= @room.value() < size_at(low)
+
     middle = (low + high) / 2
     if @has_room_for(size_at(middle)) { high = middle } else { low = middle }
   }
@@ -63,4 +80,8 @@ fn Goal.bisect(self, too_low: Level, enough: Level, size_at: fn(Level) -> Int) -
   high
 }
 
-fn Goal.has_room_for(self, size: Int) -> Bool { @room.sub_int(size).sign() >= 0 }
+fn Goal.has_room_for(self, size: Int) -> Bool {
+  claim result == (size <= @room.value())
+
+  @room.sub_int(size).sign() >= 0
+}

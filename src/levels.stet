@@ -9,6 +9,8 @@ pub type Level = Int where 0 <= it <= highest
 // Returns the file with the tolerances that it has at a level. The tables that are named in `held`
 // keep their own.
 pub fn apply(file: TableFile, level: Level, held: [Text]) -> TableFile {
+  claim is_at_level(file, result, level, held)
+
   tables = file.tables.map(table => Table {
     ..table,
     tolerance: if held.has(table.name) { table.tolerance } else { scale(table.tolerance, level) },
@@ -20,4 +22,19 @@ pub fn apply(file: TableFile, level: Level, held: [Text]) -> TableFile {
 // Rounds down, and stops at the largest tolerance that the format stores.
 fn scale(tolerance: u32, level: Level) -> u32 {
   u32(min(Int(tolerance) * level / 100, u32.max_value()))
+}
+
+// `scaled` has the tolerances of this level, and is otherwise the same as `file`.
+pub spec fn is_at_level(file: TableFile, scaled: TableFile, level: Int, held: [Text]) -> Bool {
+  scaled.axes == file.axes
+    and scaled.is_thinned == file.is_thinned
+    and scaled.tables.size == file.tables.size
+    and every at, was in file.tables { is_table_at_level(was, scaled.tables[at], level, held) }
+}
+
+spec fn is_table_at_level(was: Table, now: Table, level: Int, held: [Text]) -> Bool {
+  hundredths = was.tolerance * if held.has(was.name) { 100 } else { level }
+  now == Table { ..was, tolerance: now.tolerance }
+    and 100 * now.tolerance <= hundredths
+    and (hundredths < 100 * (now.tolerance + 1) or now.tolerance == 0xFFFF_FFFF)
 }
