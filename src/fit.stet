@@ -1,6 +1,7 @@
 // Chooses the level at which a thinned file fits the aircraft's memory.
 import big { Integer }
 import ./binary
+import ./layout
 import ./levels { Level }
 import ./tables { TableFile }
 import ./thin
@@ -42,7 +43,9 @@ pub fn choose_level(file: TableFile, goal: Goal) -> Level fails TooLarge {
   goal.search(level => thinned_size(file, level, goal.held))
 }
 
-fn thinned_size(file: TableFile, level: Level, held: [Text]) -> Int {
+pub fn thinned_size(file: TableFile, level: Level, held: [Text]) -> Int {
+  claim result == layout.file_bytes(thin.thin(levels.apply(file, level, held))).size
+
   binary.file_size(thin.thin(levels.apply(file, level, held)))
 }
 

@@ -1,4 +1,8 @@
 // Scales a file's tolerances. A level is a whole percent of the tolerances that the input has.
+part proofs/levels
+
+import ./layout
+import ./lookup { grid_of }
 import ./tables { Table, TableFile }
 
 pub const unchanged = 100
@@ -10,6 +14,7 @@ pub type Level = Int where 0 <= it <= highest
 // keep their own.
 pub fn apply(file: TableFile, level: Level, held: [Text]) -> TableFile {
   claim is_at_level(file, result, level, held)
+  claim if level == 100 { result == file }
 
   tables = file.tables.map(table => Table {
     ..table,
@@ -37,4 +42,15 @@ spec fn is_table_at_level(was: Table, now: Table, level: Int, held: [Text]) -> B
   now == Table { ..was, tolerance: now.tolerance }
     and 100 * now.tolerance <= hundredths
     and (hundredths < 100 * (now.tolerance + 1) or now.tolerance == 0xFFFF_FFFF)
+}
+
+// No tolerance is above this percent of what it was, apart from the held ones, which are the same.
+pub spec fn is_no_looser(was: TableFile, now: TableFile, percent: Int, held: [Text]) -> Bool {
+  now.tables.size == was.tables.size and every at, table in was.tables {
+    if held.has(table.name) {
+      now.tables[at].tolerance == table.tolerance
+    } else {
+      100 * now.tables[at].tolerance <= percent * table.tolerance
+    }
+  }
 }

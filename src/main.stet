@@ -7,6 +7,7 @@ import ./binary
 import ./fit { Ceiling, Goal, Room }
 import ./layout
 import ./levels { Level }
+import ./lookup { grid_of }
 import ./report
 import ./tables { TableFile }
 import ./text_form
@@ -57,7 +58,8 @@ claim before io.save(to, _, _) {
 }
 
 fn thin_file(input: Path, output: Path, worst: Size, goal: Goal?) {
-  // What's saved is the layout of tables that keep every promise to those in the input.
+  // What's saved is the layout of tables that keep every promise to those in the input, with the
+  // tolerances of one level.
   claim before save(to, saved) {
     to == output
       and last io.read(from, _) returned contents
@@ -68,7 +70,22 @@ fn thin_file(input: Path, output: Path, worst: Size, goal: Goal?) {
       and not loaded.is_thinned
       and binary.decode(saved) returns read_back
       and saved == layout.file_bytes(read_back)
-      and audit.keeps_promises(loaded, read_back)
+      and last thin_at(_, level, held) returned _
+      and if goal is some(wanted) {
+        held == wanted.held and audit.keeps_promises(levels.apply(loaded, level, held), read_back)
+      } else {
+        audit.keeps_promises(loaded, read_back)
+      }
+  }
+
+  // It fits the aircraft, and is no looser than the students allowed.
+  claim before save(_, saved) {
+    if goal is some(wanted) {
+      saved.size <= wanted.room.value()
+        and last load returned loaded
+        and binary.decode(saved) returns read_back
+        and levels.is_no_looser(loaded, read_back, wanted.up_to, wanted.held)
+    }
   }
 
   // The report is about those same two files.
@@ -81,7 +98,8 @@ fn thin_file(input: Path, output: Path, worst: Size, goal: Goal?) {
       and now == read_back
   }
 
-  // After the save, it prints the sizes of what was saved and read, and then each table's section.
+  // After the save, it prints the sizes of what was saved and read, how it fits if that was asked,
+  // and then each table's section.
   claim before print(_) { save returned _ }
   claim if succeeds {
     load.calls.size == 1
@@ -89,8 +107,15 @@ fn thin_file(input: Path, output: Path, worst: Size, goal: Goal?) {
       and last io.read returned contents
       and last save(_, saved) returned _
       and last report.sections returned sections
+      and last thin_at(_, level, _) returned _
+      and last report.fit_line(size, asked, reported) returned fit_line
+      and size == saved.size
+      and asked == goal
+      and reported == level
       and io.printed()
-        == "Wrote {saved.size} bytes, down from {contents.size}.\n".bytes + sections.join("").bytes
+        == "Wrote {saved.size} bytes, down from {contents.size}.\n".bytes
+          + fit_line.bytes
+          + sections.join("").bytes
   }
 
   original = load(input)
@@ -99,20 +124,54 @@ fn thin_file(input: Path, output: Path, worst: Size, goal: Goal?) {
   }
 
   level = if goal is some(wanted) { fit_level(input, original, wanted) } else { levels.unchanged }
-  scaled = levels.apply(original, level, goal?.held else [])
+  Checked { bytes, thinned, errors } = thin_at(original, level, goal?.held else [])
+
+  save(output, bytes, input)
+  print(report.size_line(bytes.size, binary.file_size(original)))
+  print(report.fit_line(bytes.size, goal, level))
+  print(report.sections(original, thinned, errors, worst).join(""))
+}
+
+// A new file that has passed the audit, and its error at each original grid point.
+data Checked { bytes: List<u8>, thinned: TableFile, errors: List<List<Int>> }
+
+fn thin_at(original: TableFile, level: Level, held: [Text]) -> Checked {
+  claim binary.decode(result.bytes) == result.thinned
+  claim result.bytes == layout.file_bytes(result.thinned)
+  claim if fit.thinned_size(original, level, held) returns size { result.bytes.size == size }
+  claim result.bytes.size <= layout.file_bytes(original).size
+  claim audit.keeps_promises(levels.apply(original, level, held), result.thinned)
+  claim result.errors.size == original.tables.size == result.thinned.tables.size
+  claim every at in 0..result.errors.size {
+    audit.are_errors_of(grid_of(original, at), grid_of(result.thinned, at), result.errors[at])
+  }
+
+  claim levels.is_no_looser(original, result.thinned, level, held)
+
+  scaled = levels.apply(original, level, held)
+  proof levels.keeps_size(original, scaled, level, held)
 
   // What's checked is read back from the very bytes that will be saved.
   bytes = binary.encode(thin.thin(scaled))
   thinned = binary.decode(bytes) catch e { panic("the new file can't be read: {e}") }
   errors = audit.check(scaled, thinned) catch e { panic("the new file failed its check: {e}") }
+  prove every at in 0..errors.size {
+    audit.are_errors_of(grid_of(original, at), grid_of(thinned, at), errors[at])
+  } by {
+    levels.keeps_grid(original, scaled, level, held, at)
+    prove audit.are_errors_of(grid_of(scaled, at), grid_of(thinned, at), errors[at])
+  }
 
-  save(output, bytes, input)
-  print(report.size_line(bytes.size, binary.file_size(original)))
-  if goal is some(wanted) { print(report.fit_line(bytes.size, wanted.room, level)) }
-  print(report.sections(original, thinned, errors, worst).join(""))
+  Checked { bytes, thinned, errors }
 }
 
 fn fit_level(input: Path, file: TableFile, goal: Goal) -> Level {
+  claim if succeeds {
+    result <= goal.up_to
+      and fit.thinned_size(file, result, goal.held) returns _
+      and fit.thinned_size(file, result, goal.held) <= goal.room.value()
+  }
+
   for name in goal.held {
     if not file.tables.any(table => table.name == name) {
       fail Failure.bad_arguments("--hold: {input.display()} has no table called {name}")

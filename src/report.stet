@@ -1,7 +1,7 @@
 // What the thin command tells its user.
 import unicode { Align }
 import ./audit { are_errors_of, steps_per_unit }
-import ./fit { Room }
+import ./fit { Goal }
 import ./levels { Level }
 import ./lookup { Grid, grid_of }
 import ./numbers
@@ -13,7 +13,9 @@ pub fn size_line(written: Size, original: Size) -> Text {
   "Wrote {written} bytes, down from {original}.\n"
 }
 
-pub fn fit_line(written: Size, room: Room, level: Level) -> Text {
+// Returns the line that says how the file fits, or nothing if it wasn't asked to.
+pub fn fit_line(written: Size, goal: Goal?, level: Level) -> Text {
+  room = goal?.room else return ""
   "Fits in {room} bytes with {room.sub_int(written)} to spare, at {level}% of the tolerances.\n"
 }
 
