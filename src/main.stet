@@ -35,6 +35,11 @@ ThinOptions is cli.Cli {
 }
 
 fn ThinOptions.goal(self) -> Goal? {
+  claim result?.room == @room
+  claim if result is some(goal) {
+    goal.up_to == (@up_to else 100) and goal.held == @held.map(name => name.text())
+  }
+
   Goal {
     room: try @room,
     up_to: @up_to else levels.unchanged,
@@ -190,6 +195,7 @@ fn pack(text_path: Path, output: Path) {
 }
 
 fn load(path: Path) -> TableFile {
+  claim every io.read(from, _) returned _ { from == path }
   claim if succeeds {
     last io.read(from, _) returned contents
       and from == path
