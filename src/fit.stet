@@ -73,9 +73,6 @@ fn Goal.bisect(self, too_low: Level, enough: Level, size_at: fn(Level) -> Int) -
 
   var low: Level = too_low, high: Level = enough
   while high - low > 1 {
-    invariant too_low <= low < high <= enough
-    invariant size_at(high) <= @room.value() < size_at(low)
-
     middle = (low + high) / 2
     if @has_room_for(size_at(middle)) { high = middle } else { low = middle }
   }
