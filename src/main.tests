@@ -152,6 +152,23 @@ test "the example in README.md" with scenarios {
   })
 }
 
+test "the examples of fitting in README.md" with scenarios {
+  start = "thin glider.aero small.aero --fit"
+  with_tool(() => {
+    scenarios.write_file("glider.txt", glider)
+    expect run_command("pack glider.txt glider.aero").exit_code == 0
+    expect run_command("{start} 1024").stdout.contains("with 181 to spare, at 50% of")
+    expect run_command("{start} 512")
+      == refusal(4, "glider.aero: needs 602 bytes at 100%, but would fit at 173%")
+
+    printed = run_command("{start} 512 --up-to 200 --hold lift --worst 0").stdout
+    expect printed.contains("with 17 to spare, at 173% of")
+    expect printed.ends_with("  Over the original tolerance: 189 of 520 points\n")
+    expect run_command("{start} 512 --up-to 200 --hold drag")
+      == refusal(4, "glider.aero: needs 518 bytes even at 10000%")
+  })
+}
+
 test "the example is refused with two of its axes swapped" with scenarios {
   text = glider.utf8() else panic("it's text")
   problem = "line 8: table lift needs 5 values on each line, one for each flap, but has 13"
