@@ -1,9 +1,9 @@
 # Notes
 
 ## Open questions about the spec
-- Which plain runs does "no longer than about twenty plain ones" mean? It's taken as plain runs at
-  the levels that `--fit` tries. A plain run's time depends a lot on the tolerances, so making even
-  the chosen level's file can take more than twenty times as long as making level 100's.
+- Should `--fit` raise a tolerance of 0 to one step? The ticket that added the step says to use one
+  step whenever the scaled tolerance is less. But that would loosen an exact table beyond what any
+  `--up-to` allows, against rule 11. So a tolerance of 0 stays 0 at every level.
 
 ## Rules that must always hold
 1. At every original grid point, the new table is within its tolerance of the original value, by
@@ -22,6 +22,8 @@
 10. A file written with `--fit` is never larger than the bytes asked for.
 11. No tolerance is loosened beyond what `--up-to` allows, and a held table's never changes. Without
     `--fit`, none changes.
+12. `--fit` never tightens a tolerance to less than one step, which is one in its table's last
+    decimal place.
 
 ## Other rules
 - The layout that this program defines is the students' format. It holds fixed-point numbers, so
@@ -61,6 +63,9 @@
 - The file is saved before the report is printed, so it's there in full even if printing fails.
 - A level's file is, byte for byte, what plain `thin` writes for an input with that level's
   tolerances.
+- At a level, a tolerance that isn't held or 0 is scaled and rounded down, and is then raised to one
+  step if it's less. That goes for level 0 too, even when there's room for the whole input.
+- `--fit` takes no longer than about twenty plain runs at the levels that it tries.
 - If level 100 fits, `--fit` chooses from 0 to 100. Otherwise, if the highest allowed level fits, it
   chooses from 101 to that. If neither fits it exits with 4, even if some other level would fit.
 - The chosen level fits, and is 0 or is just above one that doesn't. Sizes don't always fall as
