@@ -8,6 +8,9 @@ import ./tables { Table, TableFile }
 pub const unchanged = 100
 pub const highest = 10_000
 
+// A tolerance is counted in steps of its table's last decimal place.
+const one_step = 1
+
 pub type Level = Int where 0 <= it <= highest
 
 // Returns the file with the tolerances that it has at a level. The tables that are named in `held`
@@ -24,9 +27,11 @@ pub fn apply(file: TableFile, level: Level, held: [Text]) -> TableFile {
   TableFile { ..file, tables }
 }
 
-// Rounds down, and stops at the largest tolerance that the format stores.
+// Rounds down, and stays between one step and the largest tolerance that the format stores.
 fn scale(tolerance: u32, level: Level) -> u32 {
-  u32(min(Int(tolerance) * level / 100, u32.max_value()))
+  // One step would be looser than any percent of zero, so an exact table stays exact.
+  if tolerance == 0 { return 0 }
+  u32((Int(tolerance) * level / 100).clamp(one_step, u32.max_value()))
 }
 
 // `scaled` has the tolerances of this level, and is otherwise the same as `file`.
@@ -40,8 +45,12 @@ pub spec fn is_at_level(file: TableFile, scaled: TableFile, level: Int, held: [T
 spec fn is_table_at_level(was: Table, now: Table, level: Int, held: [Text]) -> Bool {
   hundredths = was.tolerance * if held.has(was.name) { 100 } else { level }
   now == Table { ..was, tolerance: now.tolerance }
-    and 100 * now.tolerance <= hundredths
-    and (hundredths < 100 * (now.tolerance + 1) or now.tolerance == 0xFFFF_FFFF)
+    and if was.tolerance > 0 and hundredths < 100 {
+      now.tolerance == 1
+    } else {
+      100 * now.tolerance <= hundredths
+        and (hundredths < 100 * (now.tolerance + 1) or now.tolerance == 0xFFFF_FFFF)
+    }
 }
 
 // No tolerance is above this percent of what it was, apart from the held ones, which are the same.

@@ -373,3 +373,151 @@ test "a fitted file can't replace its input, or be fitted again" with scenarios 
       == refusal(1, "once: already thinned, so start from its original")
   })
 }
+
+// Runs a test's commands on a machine that has a lift curve and a rounded straight line in in.aero.
+fn with_trim(trim_tolerance: Str, scene: fn()) {
+  text = """
+    axis alpha 0 2 4 6 8
+    axis speed 10 20 30 40
+    table lift over alpha within 0.10
+    0.00 0.40 0.75 1.00 1.01
+    table trim over speed within {trim_tolerance}
+    1.0 1.3 1.7 2.0
+
+    """
+
+  with_tool(() => {
+    scenarios.write_file("in.txt", text)
+    expect run_command("pack in.txt in.aero") == CommandResult { stdout: "Wrote 144 bytes.\n" }
+    scene()
+  })
+}
+
+test "a coarsely written table doesn't waste the spare room" with scenarios {
+  expected = """
+    Wrote 120 bytes, down from 144.
+    Fits in 120 bytes with 0 to spare, at 30% of the tolerances.
+
+    lift: 4 of 5 values kept, tolerance 0.03, tightened from 0.10
+      alpha  4 of 5 kept  its own axis
+      Worst errors:
+        alpha  original      new     error  of tolerance
+            2      0.40  0.37500  -0.02500           84%
+
+    trim: 2 of 4 values kept, tolerance 0.1
+      speed  2 of 4 kept  its own axis
+      Worst errors:
+        speed  original     new    error  of tolerance
+           20       1.3  1.3334  +0.0334           34%
+
+    """
+
+  with_trim("0.1", () => {
+    expect run_command("thin in.aero out --fit 120 --worst 1") == CommandResult { stdout: expected }
+  })
+}
+
+test "level 0 leaves each table one step, and the file stores it" with scenarios {
+  expected_report = """
+    Wrote 128 bytes, down from 144.
+    Fits in 128 bytes with 0 to spare, at 0% of the tolerances.
+
+    lift: 5 of 5 values kept, tolerance 0.01, tightened from 0.10
+      alpha  5 of 5 kept  its own axis
+
+    trim: 2 of 4 values kept, tolerance 0.1
+      speed  2 of 4 kept  its own axis
+
+    """
+
+  expected_file = """
+    thinned
+    axis alpha 0 2 4 6 8
+    axis speed 10 40
+
+    table lift over alpha within 0.01
+      0.00 0.40 0.75 1.00 1.01
+
+    table trim over speed within 0.1
+      1.0 2.0
+
+    """
+
+  with_trim("0.1", () => {
+    expect run_command("thin in.aero out --fit 128 --worst 0")
+      == CommandResult { stdout: expected_report }
+    expect run_command("unpack out") == CommandResult { stdout: expected_file }
+  })
+}
+
+test "a held table isn't tightened to one step" with scenarios {
+  expected = """
+    Wrote 112 bytes, down from 144.
+    Fits in 112 bytes with 0 to spare, at 0% of the tolerances.
+
+    lift: 3 of 5 values kept, tolerance 0.10
+      alpha  3 of 5 kept  its own axis
+
+    trim: 2 of 4 values kept, tolerance 0.1
+      speed  2 of 4 kept  its own axis
+
+    """
+
+  with_trim("0.1", () => {
+    expect run_command("thin in.aero out --fit 112 --hold lift --worst 0")
+      == CommandResult { stdout: expected }
+  })
+}
+
+test "a tolerance of 0 isn't loosened to one step, even if that would fit" with scenarios {
+  exact_trim = """
+
+    trim: 4 of 4 values kept, tolerance 0.0
+      speed  4 of 4 kept  its own axis
+      No errors: every original value is met exactly.
+
+    """
+
+  with_trim("0", () => {
+    options = each("", "--fit 1000", "--fit 128", "--fit 120 --up-to 10000")
+    expect run_command("thin in.aero out {options}").stdout.ends_with(exact_trim)
+    expect run_command("thin in.aero out --fit 112 --up-to 10000")
+      == refusal(4, "in.aero: needs 120 bytes even at 10000%")
+  })
+}
+
+test "each table stops at its own step, even with room for the whole input" with scenarios {
+  text = """
+    axis speed 10 20 30 40
+    table drag over speed within 0.004
+    0.030 0.027 0.023 0.020
+    table rpm over speed within 50
+    3000 3333 3667 4000
+
+    """
+
+  expected = """
+    Wrote 83 bytes, down from 107.
+    Fits in 1000 bytes with 917 to spare, at 0% of the tolerances.
+
+    drag: 2 of 4 values kept, tolerance 0.001, tightened from 0.004
+      speed  2 of 4 kept  shared by 2 tables
+      Worst errors:
+        speed  original       new      error  of tolerance
+           20     0.027  0.026666  -0.000334           34%
+
+    rpm: 2 of 4 values kept, tolerance 1, tightened from 50
+      speed  2 of 4 kept  shared by 2 tables
+      Worst errors:
+        speed  original       new   error  of tolerance
+           20      3333  3333.334  +0.334           34%
+
+    """
+
+  with_tool(() => {
+    scenarios.write_file("in.txt", text)
+    expect run_command("pack in.txt in.aero") == CommandResult { stdout: "Wrote 107 bytes.\n" }
+    expect run_command("thin in.aero out --fit 1000 --worst 1")
+      == CommandResult { stdout: expected }
+  })
+}

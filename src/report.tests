@@ -93,7 +93,7 @@ fn sections_at(original: TableFile, level: Level) -> List<Text> {
 test "a heading says how the tolerance changed, and only a loosened table has a count" {
   file = text_form.parse("axis x 0 1 2\ntable t over x within 0.4\n1 2 3")
   (start, axes) = ("\nt: 2 of 3 values kept, tolerance", "  x  2 of 3 kept  its own axis\n")
-  expect sections_at(file, 0) == ["{start} 0.0, tightened from 0.4\n{axes}"]
+  expect sections_at(file, 0) == ["{start} 0.1, tightened from 0.4\n{axes}"]
   expect sections_at(file, 99) == ["{start} 0.3, tightened from 0.4\n{axes}"]
   expect sections_at(file, 124) == ["{start} 0.4\n{axes}"]
   expect sections_at(file, 125)

@@ -28,8 +28,10 @@ test "$size" -lt 10000
 "$PROGRAM" unpack out.aero | grep '^axis' > axes
 test "$(grep -cE '^axis [^ ]+ 0 (.* )?33! (.* )?79$' axes)" -eq "$(($(wc -l < axes)))"
 
-# With room for the whole input, no error is left.
+# With room for the whole input, the tolerances fall to one step. The noise is larger than that,
+# so no error is left.
 "$PROGRAM" thin in.aero out.aero --fit 5000000 > report
 spare=$((5000000 - $(wc -c < out.aero)))
 test "$(sed -n 2p report)" = "Fits in 5000000 bytes with $spare to spare, at 0% of the tolerances."
+test "$(grep -c 'kept, tolerance 0.0001, tightened from 0.0200$' report)" -eq 2
 test "$(grep -c '^  No errors' report)" -eq 2

@@ -105,14 +105,15 @@ def draw_file(rng):
             scale * (rng.randint(-1, 1) + sum(bend * n * n for bend, n in zip(bends, lines)))
             for lines in itertools.product(*(range(len(axes[axis].ticks)) for axis in used))
         ]
-        tolerance = scale * rng.choice([0, 2, 5, 40, 2000])
+        tolerance = scale * rng.choice([0, 1, 2, 5, 40, 2000])
         tables.append(Table(f"t{i}", rng.randrange(10), tolerance, used, values))
     return File(0, axes, tables)
 
 
 def at_level(file, level, held):
     def scale(table):
-        return table._replace(tolerance=min(table.tolerance * level // 100, 2**32 - 1))
+        scaled = min(table.tolerance * level // 100, 2**32 - 1)
+        return table._replace(tolerance=scaled or 1) if table.tolerance else table
 
     return file._replace(tables=[t if t.name in held else scale(t) for t in file.tables])
 
@@ -215,7 +216,7 @@ def check_fit(original, rng):
         line = f"\nFits in {room} bytes with {spare} to spare, at {level}% of the tolerances."
         check_success(run, original, at_level(original, level, held), count, line)
         assert fit(up_to).stdout == run.stdout
-        return "exact" if level == 0 else "tightened" if level <= 100 else "loosened"
+        return "tightest" if level == 0 else "tightened" if level <= 100 else "loosened"
 
     assert (run.returncode, run.stdout, Path("out").read_bytes()) == (4, "", b"old")
     if not fits(10000):
@@ -244,4 +245,4 @@ for seed in range(100):
         print(f"The file drawn from seed {seed} failed.")
         raise
 
-assert endings == {"exact", "tightened", "loosened", "would fit", "never fits"}, endings
+assert endings == {"tightest", "tightened", "loosened", "would fit", "never fits"}, endings
