@@ -63,3 +63,10 @@ pub spec fn is_no_looser(was: TableFile, now: TableFile, percent: Int, held: [Te
     }
   }
 }
+
+// Each tolerance that has been tightened is still at least one in its table's last decimal place.
+pub spec fn stops_at_one_step(was: TableFile, now: TableFile) -> Bool {
+  now.tables.size == was.tables.size and every at, table in was.tables {
+    if now.tables[at].tolerance < table.tolerance { now.tables[at].tolerance >= 1 }
+  }
+}

@@ -93,6 +93,13 @@ fn thin_file(input: Path, output: Path, worst: Size, goal: Goal?) {
     }
   }
 
+  // No table is made to store its own rounding, by a tolerance that's tightened to nothing.
+  claim before save(_, saved) {
+    last load returned loaded
+      and binary.decode(saved) returns read_back
+      and levels.stops_at_one_step(loaded, read_back)
+  }
+
   // The report is about those same two files.
   claim before report.sections(was, now, _, count) {
     count == worst
@@ -151,7 +158,9 @@ fn thin_at(original: TableFile, level: Level, held: [Text]) -> Checked {
     audit.are_errors_of(grid_of(original, at), grid_of(result.thinned, at), result.errors[at])
   }
 
-  claim levels.is_no_looser(original, result.thinned, level, held)
+  // Below level 100, one step may be more than the level's share of a tolerance.
+  claim levels.is_no_looser(original, result.thinned, max(level, 100), held)
+  claim levels.stops_at_one_step(original, result.thinned)
 
   scaled = levels.apply(original, level, held)
   proof levels.keeps_size(original, scaled, level, held)
