@@ -124,6 +124,7 @@ fn thin_file(input: Path, output: Path, worst: Size, goal: Goal?) {
       and size == saved.size
       and asked == goal
       and reported == level
+      and (fit_line == "") == (goal is none)
       and io.printed()
         == "Wrote {saved.size} bytes, down from {contents.size}.\n".bytes
           + fit_line.bytes

@@ -15,6 +15,8 @@ pub fn size_line(written: Size, original: Size) -> Text {
 
 // Returns the line that says how the file fits, or nothing if it wasn't asked to.
 pub fn fit_line(written: Size, goal: Goal?, level: Level) -> Text {
+  claim (result == "") == (goal is none)
+
   room = goal?.room else return ""
   "Fits in {room} bytes with {room.sub_int(written)} to spare, at {level}% of the tolerances.\n"
 }
