@@ -158,6 +158,11 @@ test "the examples of fitting in README.md" with scenarios {
     scenarios.write_file("glider.txt", glider)
     expect run_command("pack glider.txt glider.aero").exit_code == 0
     expect run_command("{start} 1024").stdout.contains("with 181 to spare, at 50% of")
+    expect run_command("{start} 5000").stdout.contains(
+      "with 636 to spare, at 0% of the tolerances.\n\n"
+        + "lift: 520 of 520 values kept, tolerance 0.001, tightened from 0.020\n"
+    )
+
     expect run_command("{start} 512")
       == refusal(4, "glider.aero: needs 602 bytes at 100%, but would fit at 173%")
 
