@@ -70,3 +70,58 @@ both are whole numbers. Should trailing zeros count as places when that makes a 
 
 **G. A swap of two axes of equal length is still packed,** with its values at the wrong points.
 README.md warns of it in bold.
+
+## 2027-01-09, at d8ebd35
+A second review of the same code, which looked where the first didn't.
+
+### What was tried
+- Every Unicode character in a name, through `unpack`, `pack` and the report. Also 12,000 binary
+  files with changed bytes and a mended checksum. None panicked, and each one that was accepted
+  packed back to the same bytes.
+- About 30 spellings of numbers, names with a `/`, table names that look like options, and options
+  before, between and after the files.
+- About 35 kinds of output, such as `..` through a link, /dev/fd, a named pipe, the longest name and
+  a name that isn't UTF-8. Also a closed standard output, and four runs saving to one file at once.
+- 2,000 drawn files of about 60,000 values, with up to 100 tables and noise close to the tolerance.
+  None failed, and the slowest took 3.3 seconds. Nine of the slowest, redrawn with about a million
+  values, took 22 to 30 seconds. 19 single tables of a million values or more, with ripples, steps,
+  ties or up to 13 axes, each took under 4 seconds.
+- The search against the true fewest values. On one axis of 40 to 800 values, it missed in 12 of
+  3,000 tables, by at most a third. On small, smooth tables of two axes, it missed in 41 of 2,500,
+  by at most a half.
+- The glider with its axes declared in each order, its tables repeated, and two of it in one file.
+
+### Bugs
+No new one. Bug 1 above is still there, as it's described.
+
+### For the owner to decide
+These look deliberate, or NOTES.md allows them, but they could hurt a user. The worst is first.
+
+**H. `pack` cuts an axis's name at a `/`, without a word.** `axis x/c 0 0.5 1` is stored as `x`, and
+`axis speed(m/s) 10 20` as `speed(m`, so the aircraft's reader won't find the name that was typed. A
+table called `L/D` is refused instead. What follows the `/` is taken as a label, and README.md
+doesn't say that labels aren't stored. They're numbered afresh, so the report can name the wrong
+axis: with `axis flap/2` above `axis flap`, a table `over flap` is reported as using `flap/2`.
+Should a label have to be a number, or be stored?
+
+**I. `--fit` can ask to loosen when tightening would fit.** This is like B, but needs no `--up-to`.
+Change the glider's tolerances to 0.006 and 0.0013. `--fit 1300` exits with 4, and says "needs 1339
+bytes at 100%, but would fit at 116%". Yet with drag tightened to 0.0012, a plain run writes 1,239
+bytes. It isn't rare: of 600 drawn files of the glider's shape, 63 were smaller at some level from 60
+to 95 than at 100, and at best took 649 bytes against 834. Should tighter levels be tried before a
+run is refused?
+
+**J. The order of the `axis` lines, and unrelated tables, change the result.** Swap the glider's
+`axis alpha` and `axis flap` lines, and `--fit 800` gives 75% in place of 63%. Of 3,000 pairs of
+tables with no axis in common, 215 took more space in one file than their separate runs add up to,
+and at worst 374 bytes against 306. Is that near enough?
+
+**K. A negative exponent can change a table's step.** `0.010 0.020 0.040 0.050 0.070`, `within
+0.020`, has three decimal places, and `--fit 1000` keeps it exactly. The same digits written as
+`1.0e-2 2.0e-2 4.0e-2 5.0e-2 7.0e-2`, `within 2.0e-2`, get two places. The same run then keeps 2
+values and is 0.005 off, with 946 bytes to spare. It only happens if every number ends in 0. Should
+those zeros count as places? F asks the opposite, for numbers that are too large.
+
+**L. An input that's piped in isn't protected.** `cat glider.aero | thinner thin /dev/stdin
+glider.aero` replaces the original and exits with 0, despite rule 7. The program can't tell where a
+pipe's bytes came from, but the change that E suggests would stop it.
