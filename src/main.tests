@@ -143,10 +143,32 @@ test "two commands that write one file act as if they took turns" with scenarios
 
 const glider: [u8] = embed "../example/glider.txt"
 
-test "the example in README.md" with scenarios {
+// Runs a test's commands on a machine that has glider.txt, and the same tables in glider.aero.
+fn with_glider(scene: fn()) {
   with_tool(() => {
     scenarios.write_file("glider.txt", glider)
-    expect run_command("pack glider.txt glider.aero").exit_code == 0
+    expect run_command("pack glider.txt glider.aero")
+      == CommandResult { stdout: "Wrote 4364 bytes.\n" }
+    scene()
+  })
+}
+
+test "a slip doesn't destroy the typed tables, or another original" with scenarios {
+  with_glider(() => {
+    expect run_command("thin glider.aero glider.txt")
+      == refusal(2, "glider.txt: exists and isn't a thinned table file")
+    expect run_command("pack wing.txt glider.txt")
+      == refusal(2, "glider.txt: exists and isn't a table file")
+    expect read_file_bytes("glider.txt") == glider
+
+    expect run_command("thin glider.aero wing.aero")
+      == refusal(2, "wing.aero: exists and isn't a thinned table file")
+    expect run_command("unpack wing.aero").stdout == wing
+  })
+}
+
+test "the example in README.md" with scenarios {
+  with_glider(() => {
     printed = run_command("thin glider.aero small.aero --worst 2").stdout
     expect printed.starts_with("Wrote 602 bytes, down from 4364.\n")
   })
@@ -154,9 +176,7 @@ test "the example in README.md" with scenarios {
 
 test "the examples of fitting in README.md" with scenarios {
   start = "thin glider.aero small.aero --fit"
-  with_tool(() => {
-    scenarios.write_file("glider.txt", glider)
-    expect run_command("pack glider.txt glider.aero").exit_code == 0
+  with_glider(() => {
     expect run_command("{start} 1024").stdout.contains("with 181 to spare, at 50% of")
     expect run_command("{start} 5000").stdout.contains(
       "with 636 to spare, at 0% of the tolerances.\n\n"

@@ -53,6 +53,13 @@ for alias in ./in.aero soft.aero hard.aero; do
   cmp in.aero before.aero
 done
 
+# An original is safe even if it's piped in.
+cp in.txt before.txt
+cat in.aero | expect_exit 2 "$PROGRAM" thin /dev/stdin in.aero
+cat in.txt | expect_exit 2 "$PROGRAM" pack /dev/stdin in.txt
+cmp in.aero before.aero
+cmp in.txt before.txt
+
 # A longer file that was there already leaves nothing behind.
 cp in.aero out.aero
 expect_exit 0 "$PROGRAM" thin in.aero out.aero
