@@ -15,6 +15,11 @@ pub spec fn header_bytes(is_thinned: Bool, axis_count: Int, table_count: Int) ->
   start + word(axis_count) + word(table_count)
 }
 
+// Whether these bytes begin as a table file does that has, or hasn't, been thinned.
+pub spec fn has_header(bytes: [u8], is_thinned: Bool) -> Bool {
+  bytes.starts_with(header_bytes(is_thinned, 0, 0)[..6])
+}
+
 pub spec fn axis_bytes(axis: Axis) -> List<u8> {
   name_bytes(axis.name)
     + [byte(axis.places)]

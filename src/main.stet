@@ -1,5 +1,6 @@
 // The command line. This is the only module that touches files.
 import cli
+import file_changes { Snapshot }
 import io
 import system
 import ./audit
@@ -60,6 +61,23 @@ claim before io.save(to, _, _) {
     and output == to
     and (every io.read(from, _) returned _ { from == input })
     and every io.read_text(from, _) returned _ { from == input }
+}
+
+// The files that a command may replace, besides an empty one.
+type Replaces = thinned_files | table_files
+
+spec fn is_replaceable(bytes: [u8], replaces: Replaces) -> Bool {
+  bytes.is_empty()
+    or layout.has_header(bytes, true)
+    or (replaces is :table_files and layout.has_header(bytes, false))
+}
+
+// No run replaces typed tables, or anything else that isn't a table file.
+claim before io.save(to, _, _) {
+  (last io.stat(path) returned some(found) and path == to and found.kind is not :file)
+    or (last file_changes.snapshot(path, _) returned seen
+      and path == to
+      and is_replaceable(seen.bytes else [], :table_files))
 }
 
 fn thin_file(input: Path, output: Path, worst: Size, goal: Goal?) {

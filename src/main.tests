@@ -167,6 +167,55 @@ test "a slip doesn't destroy the typed tables, or another original" with scenari
   })
 }
 
+// Something that may be at the output already. A table file may be damaged, and cut short too.
+type Occupant =
+  | typed
+  | other(List<u8>)
+  | tables(is_thinned: Bool, damage: (Offset, u8)?, cut_at: Offset?)
+
+type Offset = Int where 0 <= it < 20
+
+fn Occupant.bytes(self, file: TableFile) -> List<u8> {
+  match self {
+    :typed => copy text_form.show(file).bytes
+    :other(bytes) => bytes
+    :tables(is_thinned, damage, cut_at) => {
+      var bytes = binary.encode(TableFile { ..file, is_thinned })
+      if damage is some((at, byte)) { bytes[at] = byte }
+      if cut_at is some(at) { bytes.truncate(at) }
+      bytes
+    }
+  }
+}
+
+test "a file is replaced just if it's empty, or its header is one that the command may replace" (
+  occupant: Occupant,
+  seed: u64,
+) with scenarios {
+  before = occupant.bytes(samples.random_file(seed))
+  thin_may = before.is_empty() or before.starts_with("AERO\u{1}\u{1}")
+  pack_may = thin_may or before.starts_with("AERO\u{1}\u{0}")
+  cases = [
+    ("thin wing.aero", thin_may, "a thinned table file"),
+    ("thin --fit 999 wing.aero", thin_may, "a thinned table file"),
+    ("pack wing.txt", pack_may, "a table file"),
+  ]
+
+  with_tool(
+    () => for at, (command, may_replace, kind) in cases {
+      scenarios.write_file("out", before)
+      run = run_command("{command} out")
+      if may_replace {
+        expect run == run_command("{command} new{at}") and run.exit_code == 0
+        expect read_file_bytes("out") == read_file_bytes("new{at}")
+      } else {
+        expect run == refusal(2, "out: exists and isn't {kind}")
+        expect read_file_bytes("out") == before
+      }
+    }
+  )
+}
+
 test "the example in README.md" with scenarios {
   with_glider(() => {
     printed = run_command("thin glider.aero small.aero --worst 2").stdout
