@@ -15,8 +15,9 @@
 5. The new file is never larger than the original. A table gets its own axis when the search finds
    that this saves space, and only then.
 6. The errors that the report calls the worst are the worst, and are where it says.
-7. The original is never overwritten, and a run that fails leaves no half-written file. The limits
-   that README.md gives for saving are accepted.
+7. No run replaces its input or typed tables, and `thin` never replaces an unthinned file, even one
+   that was piped in. A run that fails leaves no half-written file. The limits that README.md gives
+   for saving are accepted.
 8. `pack` never accepts a table of several axes unless it has one row to a line, or is a column.
 9. Whatever `unpack` prints packs back to the same bytes.
 10. A file written with `--fit` is never larger than the bytes asked for.
@@ -59,7 +60,12 @@
 - The list of worst errors leaves out points that have none. It goes by the exact errors, so two
   that are shown alike may not be tied. Ties go to the point that's stored first. The share of the
   tolerance is rounded up to a whole percent.
-- An output file that exists already is replaced.
+- An existing output is judged by its first six bytes: `AERO`, version 1 and the thinned flag. So a
+  table file that's damaged further on is replaced, and one of another version isn't. A link or a
+  descriptor, such as /dev/fd/3, is judged by the file that it leads to.
+- An output that's the input is reported as that, whatever it holds.
+- Devices and pipes are never read. A device or /dev/stderr is written directly, and a named pipe is
+  refused with exit code 3.
 - The file is saved before the report is printed, so it's there in full even if printing fails.
 - A level's file is, byte for byte, what plain `thin` writes for an input with that level's
   tolerances.
@@ -75,7 +81,7 @@
 - `--fit` has no upper limit. Holding a table twice is the same as holding it once.
 - An input that can't be used is reported before a `--hold` that names no table, and only the first
   such name is reported. The output is only looked at once a level fits, so exit code 4 comes before
-  an output that's the input or can't be written.
+  an output that's refused or can't be written.
 - "Over the original tolerance" counts the original grid points whose exact error is larger than the
   input's tolerance, and not equal to it. Just the tables whose tolerance rose have that line, so
   one that rounds back to what it was doesn't.

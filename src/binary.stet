@@ -18,6 +18,9 @@ const magic = "AERO"
 const version = 1
 pub const value_bytes = 4
 
+// The magic, the version and the thinned flag, which say what kind of file this is.
+pub const signature_bytes = 6
+
 pub data Damaged { offset: Size, problem: Text }
 
 Damaged is Shown {
@@ -134,6 +137,13 @@ fn put_name(edit out: List<u8>, name: Name) {
 
   out.push(u8(name.size))
   out.extend(name)
+}
+
+// Whether these bytes begin as a table file does that has, or hasn't, been thinned.
+pub fn has_header(bytes: [u8], is_thinned: Bool) -> Bool {
+  claim result == layout.has_header(bytes, is_thinned)
+
+  bytes.starts_with(magic.bytes + [u8(version), u8(is_thinned)])
 }
 
 pub fn decode(bytes: [u8]) -> TableFile fails Damaged {

@@ -51,20 +51,11 @@ fn ThinOptions.goal(self) -> Goal? {
 // The ways that a run can fail. Each one holds the message for the user.
 type Failure = bad_input(Text) | bad_arguments(Text) | write_failed(Text) | too_large(Text)
 
-// Nothing is written except by `save`, and that does nothing to a file but save it whole.
-claim never uses files except [files.read, save]
-claim never uses files except [files.read, io.save]
-
-// Nothing is saved over a file that has been read.
-claim before io.save(to, _, _) {
-  last io.is_same_file(input, output) returned false
-    and output == to
-    and (every io.read(from, _) returned _ { from == input })
-    and every io.read_text(from, _) returned _ { from == input }
-}
-
 // The files that a command may replace, besides an empty one.
-type Replaces = thinned_files | table_files
+table Replaces  | description: Str {
+  thinned_files | "a thinned table file"
+  table_files   | "a table file"
+}
 
 spec fn is_replaceable(bytes: [u8], replaces: Replaces) -> Bool {
   bytes.is_empty()
@@ -72,8 +63,23 @@ spec fn is_replaceable(bytes: [u8], replaces: Replaces) -> Bool {
     or (replaces is :table_files and layout.has_header(bytes, false))
 }
 
+// Nothing is written except by `save`, and that does nothing to a file but save it whole.
+claim never uses files except [files.read, save]
+claim never uses files except [files.read, write]
+claim never uses files except [files.read, io.save, Snapshot.replace_if_unchanged]
+
+// Nothing is saved over a file that has been read, except to see whether it may be replaced.
+claim never uses io.read except [load, file_changes.snapshot]
+
+claim before write(to, _, _) {
+  last io.is_same_file(input, output) returned false
+    and output == to
+    and (every load(from) returned _ { from == input })
+    and every io.read_text(from, _) returned _ { from == input }
+}
+
 // No run replaces typed tables, or anything else that isn't a table file.
-claim before io.save(to, _, _) {
+claim before write(to, _, _) {
   (last io.stat(path) returned some(found) and path == to and found.kind is not :file)
     or (last file_changes.snapshot(path, _) returned seen
       and path == to
@@ -100,6 +106,9 @@ fn thin_file(input: Path, output: Path, worst: Size, goal: Goal?) {
         audit.keeps_promises(loaded, read_back)
       }
   }
+
+  // It never replaces an original.
+  claim before save(_, _, _, replaces) { replaces is :thinned_files }
 
   // It fits the aircraft, and is no looser than the students allowed.
   claim before save(_, saved) {
@@ -134,7 +143,7 @@ fn thin_file(input: Path, output: Path, worst: Size, goal: Goal?) {
   claim if succeeds {
     load.calls.size == 1
       and save.calls.size == 1
-      and last io.read returned contents
+      and last load returned loaded
       and last save(_, saved) returned _
       and last report.sections returned sections
       and last thin_at(_, level, _) returned _
@@ -144,7 +153,7 @@ fn thin_file(input: Path, output: Path, worst: Size, goal: Goal?) {
       and reported == level
       and (fit_line == "") == (goal is none)
       and io.printed()
-        == "Wrote {saved.size} bytes, down from {contents.size}.\n".bytes
+        == "Wrote {saved.size} bytes, down from {binary.file_size(loaded)}.\n".bytes
           + fit_line.bytes
           + sections.join("").bytes
   }
@@ -157,8 +166,9 @@ fn thin_file(input: Path, output: Path, worst: Size, goal: Goal?) {
   level = if goal is some(wanted) { fit_level(input, original, wanted) } else { levels.unchanged }
   Checked { bytes, thinned, errors } = thin_at(original, level, goal?.held else [])
 
-  save(output, bytes, input)
+  save(output, bytes, input, :thinned_files)
   print(report.size_line(bytes.size, binary.file_size(original)))
+  prove io.printed() == "Wrote {bytes.size} bytes, down from {binary.file_size(original)}.\n".bytes
   print(report.fit_line(bytes.size, goal, level))
   print(report.sections(original, thinned, errors, worst).join(""))
 }
@@ -218,7 +228,7 @@ fn pack(text_path: Path, output: Path) {
   text = io.read_text(text_path) catch e { fail Failure.bad_input(e.unquoted()) }
   file = text_form.parse(text) catch e { fail Failure.bad_input("{text_path.display()}: {e}") }
   bytes = binary.encode(file)
-  save(output, bytes, text_path)
+  save(output, bytes, text_path, :table_files)
   print("Wrote {bytes.size} bytes.\n")
 }
 
@@ -234,28 +244,90 @@ fn load(path: Path) -> TableFile {
   binary.decode(bytes) catch e { fail Failure.bad_input("{path.display()}: {e}") }
 }
 
-// The input has been read by now, so a path that can't be looked up is the output.
 fn refuse_to_overwrite(input: Path, output: Path) {
   claim if succeeds {
     last io.is_same_file(a, b) returned false and a == input and b == output
   }
 
-  is_same = io.is_same_file(input, output) catch e { fail Failure.write_failed(e.unquoted()) }
-  if is_same {
+  if io.is_same_file(input, output) {
     fail Failure.bad_arguments("the output would overwrite the input")
   }
 }
 
-fn save(output: Path, bytes: [u8], input: Path) {
-  claim before io.save(to, saved, is_durable) { to == output and saved == bytes and is_durable }
-  claim if succeeds { io.save returned _ }
+fn save(output: Path, bytes: [u8], input: Path, replaces: Replaces) {
+  claim before write(to, saved, _) { to == output and saved == bytes }
+  claim if succeeds { write returned _ }
 
   // A link to the input could be made during a long search. So only a check that's made in this
   // call counts, when the bytes are ready.
-  claim before io.save(to, _, _) { last io.is_same_file(input, to) returned false }
+  claim before write(to, _, _) { last io.is_same_file(input, to) returned false }
+  claim before write(to, _, over) {
+    if over is some(expected) {
+      last file_changes.snapshot(to, _) returned seen
+        and seen.bytes == expected.bytes
+        and is_replaceable(seen.bytes else [], replaces)
+    } else {
+      last io.stat(to) returned some(found) and found.kind is not :file
+    }
+  }
 
-  refuse_to_overwrite(input, output)
-  io.save(output, bytes) catch e { fail Failure.write_failed(e.unquoted()) }
+  // The input has been read by now, so a path that can't be looked up is the output.
+  {
+    loop {
+      refuse_to_overwrite(input, output)
+      seen = inspect(output, replaces)
+
+      // If another run has saved there since, its file has to be judged too.
+      write(output, bytes, seen) catch io.Error { reason: :changed, .. } { continue }
+      return
+    }
+  } catch io.Error(e) {
+    fail Failure.write_failed(e.unquoted())
+  }
+}
+
+// Refuses an output that mustn't be replaced, and otherwise returns what it holds. Returns none for
+// a device, a pipe or a folder, which isn't read.
+fn inspect(output: Path, replaces: Replaces) -> Snapshot? {
+  if io.stat(output) is some(found) {
+    if found.kind is not :file { return none }
+
+    // A file of another kind may be far too large to read whole.
+    var start = List.filled(binary.signature_bytes, u8(0))
+    count = io.open(output).read_at(0, edit start)
+    refuse_to_destroy(output, start[..count], replaces)
+  }
+
+  seen = file_changes.snapshot(output)
+  refuse_to_destroy(output, seen.bytes else [], replaces)
+  seen
+}
+
+fn refuse_to_destroy(output: Path, contents: [u8], replaces: Replaces) {
+  claim succeeds == is_replaceable(contents, replaces)
+
+  if contents.is_empty() or binary.has_header(contents, is_thinned: true) { return }
+  if replaces is :table_files and binary.has_header(contents, is_thinned: false) { return }
+  fail Failure.bad_arguments("{output.display()}: exists and isn't {replaces.description}")
+}
+
+// Saves all or nothing. Fails with :changed if the output no longer holds what was seen there.
+fn write(output: Path, bytes: [u8], seen: Snapshot?) {
+  claim before io.save(to, saved, is_durable) { to == output and saved == bytes and is_durable }
+  claim before Snapshot.replace_if_unchanged(over, to, saved, _) {
+    to == output and saved == bytes and seen is some(expected) and over.bytes == expected.bytes
+  }
+
+  claim if succeeds {
+    io.save returned _ or Snapshot.replace_if_unchanged returned _
+  }
+
+  file = seen else return io.save(output, bytes)
+
+  // A file that's named through /dev, such as /dev/fd/3, can only be written directly.
+  file.replace_if_unchanged(output, bytes) catch io.Error { reason: :invalid, .. } {
+    io.save(output, bytes)
+  }
 }
 
 fn print(text: Str) {

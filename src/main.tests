@@ -1,4 +1,5 @@
 // These tests run the real main on a simulated machine.
+import file_details
 import server/scenarios {
   CommandResult, check_all_or_nothing, check_concurrent, read_file_bytes, run_command,
 }
@@ -139,6 +140,31 @@ test "whatever fails, thin writes all of its file or none" with scenarios {
 
 test "two commands that write one file act as if they took turns" with scenarios {
   with_tool(() => check_concurrent("thin wing.aero out", "pack wing.txt out"))
+}
+
+test "so do two that replace a thinned file, so that thin never replaces pack's" with scenarios {
+  with_tool(() => {
+    expect run_command("thin wing.aero out --fit 999").exit_code == 0
+    check_concurrent("thin wing.aero out", "pack wing.txt out")
+  })
+}
+
+test "whatever fails, an earlier output is replaced in full or not at all" with scenarios {
+  with_tool(() => {
+    expect run_command("thin wing.aero out --fit 999").exit_code == 0
+    check_all_or_nothing("thin wing.aero out")
+  })
+}
+
+test "an output that can't be read isn't replaced" with scenarios {
+  with_tool(() => {
+    scenarios.write_file("out", "")
+    scenarios.main_host()
+      .run_function(() => file_details.chmod("out", 0o200) catch e { panic("{e}") })
+    expect run_command("{each("thin wing.aero", "pack wing.txt")} out")
+      == refusal(3, "out: access is denied")
+    expect read_file_bytes("out") == "".bytes
+  })
 }
 
 const glider: [u8] = embed "../example/glider.txt"

@@ -204,7 +204,8 @@ def check_fit(original, rng):
         return thin("in", "out", "--worst", count, "--fit", room, "--up-to", ceiling, *holds)
 
     Path("in").write_bytes(encode(original))
-    Path("out").write_bytes(b"old")
+    old = encode(File(1, [], []))
+    Path("out").write_bytes(old)
     run = fit(up_to)
     if fits(100) or fits(up_to):
         assert run.returncode == 0, run.stderr
@@ -218,7 +219,7 @@ def check_fit(original, rng):
         assert fit(up_to).stdout == run.stdout
         return "tightest" if level == 0 else "tightened" if level <= 100 else "loosened"
 
-    assert (run.returncode, run.stdout, Path("out").read_bytes()) == (4, "", b"old")
+    assert (run.returncode, run.stdout, Path("out").read_bytes()) == (4, "", old)
     if not fits(10000):
         assert run.stderr == f"thinner: in: needs {len(plain(10000))} bytes even at 10000%\n"
         return "never fits"

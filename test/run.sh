@@ -60,8 +60,27 @@ cat in.txt | expect_exit 2 "$PROGRAM" pack /dev/stdin in.txt
 cmp in.aero before.aero
 cmp in.txt before.txt
 
+# A link is judged by what it leads to, and so is a descriptor.
+ln -s before.txt typed
+expect_exit 2 "$PROGRAM" thin in.aero typed
+expect_text err "typed: exists and isn't a thinned table file"
+expect_exit 2 "$PROGRAM" pack in.txt /dev/fd/3 3>> before.txt
+cmp in.txt before.txt
+expect_exit 0 "$PROGRAM" pack in.txt /dev/fd/3 3> empty
+cmp in.aero empty
+
+# Only the start of another kind of file is read, and nothing of a device or a pipe.
+truncate -s 100G huge
+expect_exit 2 "$PROGRAM" pack in.txt huge
+rm huge
+expect_exit 0 "$PROGRAM" thin in.aero /dev/zero
+mkfifo fifo
+expect_exit 3 timeout 60 "$PROGRAM" thin in.aero fifo
+"$PROGRAM" pack in.txt /dev/stderr 2>&1 > out | cmp in.aero -
+
 # A longer file that was there already leaves nothing behind.
-cp in.aero out.aero
+expect_exit 0 "$PROGRAM" thin in.aero out.aero
+cat in.aero >> out.aero
 expect_exit 0 "$PROGRAM" thin in.aero out.aero
 expect_text out "Wrote $(($(wc -c < out.aero))) bytes, down from $(($(wc -c < in.aero)))."
 
