@@ -41,6 +41,17 @@ test "axes with the same name are told apart by labels" {
   expect show(file) == "axis v 1 2 3\naxis v/2 1 3\n\ntable t over v/2 within 0\n  5 6\n"
 }
 
+const bad_label = "a / only numbers the later axes of one name, in order, as in speed/2"
+
+test "a name isn't cut at a /, and labels don't change places" {
+  expect problem("axis x/c 0 0.5 1\ntable cp over x/c within 0.01\n1.00 -0.40 0.10\n")
+    == "line 1: axis x/c: {bad_label}"
+
+  flaps = "axis speed 10 20\naxis flap/2 0 30\naxis flap 0 15 30\n"
+  expect problem("{flaps}table drag over flap within 1\n5 6 9\n")
+    == "line 2: axis flap/2: {bad_label}"
+}
+
 test "what's shown reads back the same" (seed: u64, is_thinned: Bool) {
   file = TableFile { ..samples.random_file(seed), is_thinned }
   expect parse(show(file)) == file
