@@ -52,6 +52,34 @@ test "a name isn't cut at a /, and labels don't change places" {
     == "line 2: axis flap/2: {bad_label}"
 }
 
+test "axes are accepted just if unpack would print them as they were typed" (seed: u64) {
+  var rng = random.new(seed), axes = List<Axis>(), typed = List<Text>()
+  names: List<Name> = ["v", "w", "v2"]
+  slips = ["", "/1", "/2", "/3", "/02", "/+2", "/2.0", "/", "/c", "/2/2", "//2"]
+  for line in 1..=30 {
+    name = names[rng.below(names.size)]
+    axes.push(samples.axis(name, [1]))
+    printed = show(TableFile { axes, tables: [] })
+    right = printed.lines()[line - 1].trim_prefix("axis ").trim_suffix(" 1")
+    label = if rng.chance(0.1) { "{name}{slips[rng.below(slips.size)]}" } else { Text(right) }
+    text = (typed + [label]).map(each => "axis {each} 1\n").join("")
+
+    if label != right {
+      why = if typed.has(label) {
+        "there's already an axis {label}"
+      } else {
+        "axis {label}: {bad_label}"
+      }
+
+      expect problem(text) == "line {line}: {why}"
+      return
+    }
+
+    expect show(parse(text)) == text
+    typed.push(label)
+  }
+}
+
 test "what's shown reads back the same" (seed: u64, is_thinned: Bool) {
   file = TableFile { ..samples.random_file(seed), is_thinned }
   expect parse(show(file)) == file
