@@ -19,7 +19,8 @@
    that was piped in. A run that fails leaves no half-written file. The limits that README.md gives
    for saving are accepted.
 8. `pack` never accepts a table of several axes unless it has one row to a line, or is a column.
-9. Whatever `unpack` prints packs back to the same bytes.
+9. Whatever `unpack` prints packs back to the same bytes, and every axis that `pack` accepts is
+   unpacked under the name that was typed.
 10. A file written with `--fit` is never larger than the bytes asked for.
 11. No tolerance is loosened beyond what `--up-to` allows, and a held table's never changes. Without
     `--fit`, none changes.
@@ -48,6 +49,8 @@
 - Tables that began on different axes never share a list, even if those axes are alike.
 - A name is 1 to 255 bytes of printable UTF-8, with no space, `/` or `#`. Tables have different
   names. A table has 1 to 255 axes, which have different names too.
+- A repeated label, or a bad name before the `/`, is reported before a label that's out of turn, and
+  that before a mistake in the axis's values.
 - In the text form, a line ends with LF, CR LF or CR.
 - `pack` names a table's first line that isn't one row, and the last axis as the heading wrote it.
   A mistake in the table's heading or numbers is reported before that. A wrong total count, or a

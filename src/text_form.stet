@@ -10,8 +10,8 @@
 //     0.23 0.66
 //
 // A table of several axes has one row on each line, or is a single column. Other numbers may be
-// laid out in any way. Axes with the same name are told apart by a label, such as speed/2, and a
-// line that says `thinned` marks a file that has been thinned.
+// laid out in any way. Axes with the same name are labeled speed, speed/2 and so on, in order, and
+// a line that says `thinned` marks a file that has been thinned.
 import ./numbers { Number }
 import ./tables { Axis, Builder, Misfit, Name, Places, Table, TableFile, Tick }
 
@@ -28,13 +28,14 @@ type Section { keyword: Word, heading: List<Word>, body: List<Word> = [] }
 
 pub fn parse(text: Str) -> TableFile fails Mistake {
   var builder = Builder.new(), positions = Map<Text, Size>(), is_thinned = false
+  var labeler = Labeler {}
   with_line_feeds = text.replace("\r\n", "\n").replace("\r", "\n")
   for section in split_sections(with_line_feeds) {
     match section.keyword.text {
       "axis" => {
         label = section.heading.first() else fail mistake(section.keyword, "expected a name")
         if positions.has(label.text) { fail mistake(label, "there's already an axis {label.text}") }
-        positions[label.text] = builder.add_axis(parse_axis(section))
+        positions[label.text] = builder.add_axis(parse_axis(section, edit labeler))
       }
       "table" => {
         table = parse_table(section, positions)
@@ -71,9 +72,18 @@ fn split_sections(text: Str) -> List<Section> {
   sections
 }
 
-fn parse_axis(section: Section) -> Axis {
+fn parse_axis(section: Section, edit labeler: Labeler) -> Axis {
   label = section.heading[0]
   name = parse_name(Word { ..label, text: label.text.cut('/').0 })
+
+  // Only the name is stored, so any other label would be lost.
+  if label.text != labeler.next(name) {
+    fail mistake(
+      label,
+      "axis {label.text}: a / only numbers the later axes of one name, in order, as in speed/2",
+    )
+  }
+
   words = (copy section.heading[1..]) + section.body
   if words.is_empty() { fail mistake(label, "axis {name} has no values") }
   written = words.map(word => parse_axis_value(word))
@@ -160,16 +170,18 @@ fn stored_value(word: Word, number: Number, places: Places) -> i32 {
 
 fn mistake(word: Word, take problem: Text) -> Mistake { Mistake { line: word.line, problem } }
 
-// Returns a different label for each axis: speed, speed/2, speed/3 and so on.
-pub fn labels(axes: [Axis]) -> List<Text> {
-  var seen = Map<Text, Int>(), all = List<Text>()
-  for axis in axes {
-    edit count = seen.get_or_insert(axis.name, 0)
-    count += 1
-    all.push(if count == 1 { axis.name } else { "{axis.name}/{count}" })
-  }
+// Gives each of a file's axes a different label, in turn: speed, speed/2, speed/3 and so on.
+type Labeler { counts: Map<Text, Int> = Map() }
 
-  all
+fn Labeler.next(edit self, name: Name) -> Text {
+  edit count = @counts.get_or_insert(name, 0)
+  count += 1
+  if count == 1 { name } else { "{name}/{count}" }
+}
+
+pub fn labels(axes: [Axis]) -> List<Text> {
+  var labeler = Labeler {}
+  axes.map(axis => labeler.next(axis.name))
 }
 
 pub fn show(file: TableFile) -> Text {

@@ -37,7 +37,7 @@ test "large numbers may be written with exponents" {
 }
 
 test "axes with the same name are told apart by labels" {
-  file = parse("axis v 1 2 3\naxis v/coarse 1 3\ntable t over v/coarse within 0\n5 6")
+  file = parse("axis v 1 2 3\naxis v/2 1 3\ntable t over v/2 within 0\n5 6")
   expect show(file) == "axis v 1 2 3\naxis v/2 1 3\n\ntable t over v/2 within 0\n  5 6\n"
 }
 
@@ -147,8 +147,8 @@ test "a row's length is given in plain digits, and one is 1 value" {
   count = each(1, 1000)
   ticks = List.filled_by(count, i => "{i}").join(" ")
   values = if count == 1 { "1 value" } else { "1000 values" }
-  expect problem("axis v 1 2\naxis w/fine {ticks}\ntable t over v w/fine within 0\n5 6")
-    == "line 4: table t needs {values} on each line, one for each w/fine, but has 2"
+  expect problem("axis v 1 2\naxis w 0\naxis w/2 {ticks}\ntable t over v w/2 within 0\n5 6")
+    == "line 5: table t needs {values} on each line, one for each w/2, but has 2"
 }
 
 test "a wrong row is reported after a bad number or heading, and before a wrong count" {
