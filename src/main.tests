@@ -193,6 +193,17 @@ test "a slip doesn't destroy the typed tables, or another original" with scenari
   })
 }
 
+test "the file isn't written to standard output" with scenarios {
+  with_glider(() => {
+    // This machine has no such device until it's given one.
+    scenarios.write_file("/dev/stdout", "")
+    command = each("thin glider.aero /dev/stdout --fit 1024", "pack glider.txt /dev/stdout")
+    expect run_command(command)
+      == refusal(2, "the output is standard output, where the report goes")
+    expect read_file_bytes("/dev/stdout") == "".bytes
+  })
+}
+
 // Something that may be at the output already. A table file may be damaged, and cut short too.
 type Occupant =
   | typed
