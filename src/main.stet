@@ -86,6 +86,15 @@ claim before write(to, _, _) {
       and is_replaceable(seen.bytes else [], :table_files))
 }
 
+const standard_output: Path = "/dev/stdout"
+const null_device: Path = "/dev/null"
+
+// The file and the report never go to one place, unless that throws both away.
+claim before write(to, _, _) {
+  (any io.is_same_file(a, b) returned false { a == to and b == standard_output })
+    or any io.is_same_file(a, b) returned true { a == to and b == null_device }
+}
+
 fn thin_file(input: Path, output: Path, worst: Size, goal: Goal?) {
   // What's saved is the layout of tables that keep every promise to those in the input, with the
   // tolerances of one level.
