@@ -10,7 +10,8 @@
    exact interpolation. That's the tolerance that the new file and the report give for it.
 2. Every table keeps both ends of each of its axes, and every value marked as essential, at every
    level.
-3. The size in the report is the size of the written file, to the byte.
+3. A run that succeeds has written exactly the bytes that it reports. So the file never goes to
+   standard output with the report.
 4. Thinning only removes grid lines. It loses no table, and changes no value that it keeps.
 5. The new file is never larger than the original. A table gets its own axis when the search finds
    that this saves space, and only then.
@@ -66,7 +67,10 @@
 - An existing output is judged by its first six bytes: `AERO`, version 1 and the thinned flag. So a
   table file that's damaged further on is replaced, and one of another version isn't. A link or a
   descriptor, such as /dev/fd/3, is judged by the file that it leads to.
-- An output that's the input is reported as that, whatever it holds.
+- An output that's the input is reported as that, even if it's /dev/null. One that's standard output
+  is reported next, and only then one that holds the wrong thing.
+- /dev/null is known by what it is, so /dev/stdout is allowed when it leads there. /dev/tty counts as
+  standard output whenever that's a terminal.
 - Devices and pipes are never read. A device or /dev/stderr is written directly, and a named pipe is
   refused with exit code 3.
 - The file is saved before the report is printed, so it's there in full even if printing fails.

@@ -72,7 +72,7 @@ claim never uses files except [files.read, io.save, Snapshot.replace_if_unchange
 claim never uses io.read except [load, file_changes.snapshot]
 
 claim before write(to, _, _) {
-  last io.is_same_file(input, output) returned false
+  last refuse_to_overwrite(input, output) returned _
     and output == to
     and (every load(from) returned _ { from == input })
     and every io.read_text(from, _) returned _ { from == input }
@@ -88,6 +88,7 @@ claim before write(to, _, _) {
 
 const standard_output: Path = "/dev/stdout"
 const null_device: Path = "/dev/null"
+const own_terminal: Path = "/dev/tty"
 
 // The file and the report never go to one place, unless that throws both away.
 claim before write(to, _, _) {
@@ -263,13 +264,22 @@ fn refuse_to_overwrite(input: Path, output: Path) {
   }
 }
 
+// Whether a file that's written here would be mixed with the report.
+fn is_standard_output(output: Path) -> Bool {
+  if io.is_same_file(output, null_device) { return false }
+
+  // This name for a terminal is a device of its own.
+  if Terminal.is_terminal(:output) and io.is_same_file(output, own_terminal) { return true }
+  io.is_same_file(output, standard_output)
+}
+
 fn save(output: Path, bytes: [u8], input: Path, replaces: Replaces) {
   claim before write(to, saved, _) { to == output and saved == bytes }
   claim if succeeds { write returned _ }
 
   // A link to the input could be made during a long search. So only a check that's made in this
   // call counts, when the bytes are ready.
-  claim before write(to, _, _) { last io.is_same_file(input, to) returned false }
+  claim before write(to, _, _) { last refuse_to_overwrite(input, to) returned _ }
   claim before write(to, _, over) {
     if over is some(expected) {
       last file_changes.snapshot(to, _) returned seen
@@ -284,6 +294,10 @@ fn save(output: Path, bytes: [u8], input: Path, replaces: Replaces) {
   {
     loop {
       refuse_to_overwrite(input, output)
+      if is_standard_output(output) {
+        fail Failure.bad_arguments("the output is standard output, where the report goes")
+      }
+
       seen = inspect(output, replaces)
 
       // If another run has saved there since, its file has to be judged too.
