@@ -632,3 +632,34 @@ test "each table stops at its own step, even with room for the whole input" with
       == CommandResult { stdout: expected }
   })
 }
+
+test "a table that flickers keeps only its ends and essential values" with scenarios {
+  text = """
+    axis speed 10 15 20 25
+    axis flap 0 10 20! 30 40
+    table side over speed flap within 1
+    0 1 0 -1 0
+    1 -1 1 1 -1
+    -1 1 -1 -1 1
+    0 -1 0 1 0
+
+    """
+
+  expected = """
+    Wrote 104 bytes, down from 176.
+
+    side: 6 of 20 values kept, tolerance 1
+      speed  2 of 4 kept  its own axis
+      flap   3 of 5 kept  its own axis
+      Worst errors:
+        speed  flap  original    new   error  of tolerance
+           10    10         1  0.000  -1.000          100%
+
+    """
+
+  with_tool(() => {
+    scenarios.write_file("in.txt", text)
+    expect run_command("pack in.txt in.aero") == CommandResult { stdout: "Wrote 176 bytes.\n" }
+    expect run_command("thin in.aero out.aero --worst 1") == CommandResult { stdout: expected }
+  })
+}

@@ -263,3 +263,15 @@ fn expect_no_spare_list(original: TableFile) {
     }
   }
 }
+
+test "a flat table that flickers keeps only its corners" {
+  line = List.filled_by(50, i => "{i}").join(" ")
+  values = List.filled_by(50 * 50, i => {
+    (x, y) = (i / 50, i % 50)
+    if x % 49 == 0 and y % 49 == 0 { "0" } else if (x + y) % 2 == 0 { "1" } else { "-1" }
+  })
+
+  text = "axis x {line}\naxis y {line}\ntable t over x y within 1\n{values.join("\n")}"
+  expect outline(text) == "axis x 0 49; axis y 0 49; table t over x y within 1"
+  expect binary.encode(thin(text_form.parse(text))).size == 82
+}
