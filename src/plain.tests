@@ -46,6 +46,26 @@ pub fn is_close(original: TableFile, thinned: TableFile, at: Int) -> Bool {
   true
 }
 
+// Returns a file of just one of the original's tables, which keeps only these axes' lines.
+pub fn cut_down(original: TableFile, at: Int, take axes: List<Axis>) -> TableFile {
+  table = original.tables[at]
+  var values = List<i32>()
+  for index, point in points(original, table) {
+    if every d, axis in axes { axis.ticks.any(tick => tick.value == point[d]) } {
+      values.push(table.values[index])
+    }
+  }
+
+  kept = Table { ..table, axes: List.filled_by(axes.size, d => Size(d)), values }
+  TableFile { axes, tables: [kept] }
+}
+
+// Whether a table would be within its tolerance if it kept only these axes' lines.
+pub fn is_close_on(original: TableFile, at: Int, axes: List<Axis>) -> Bool {
+  alone = TableFile { axes: original.axes, tables: [original.tables[at]] }
+  is_close(alone, cut_down(original, at, axes), 0)
+}
+
 // Returns the fewest lines of a file's first axis that suit all of its tables, which have no other
 // axis. It tries every step from every line.
 pub fn fewest_shared_lines(file: TableFile) -> Int {

@@ -1,7 +1,7 @@
 // These tests judge the lists of a thinned file by trying every other list that a table could have.
 import ./plain
 import ./samples
-import ./tables { Table, TableFile }
+import ./tables { TableFile }
 import ./thin
 
 // Both kinds have short axes, on which the search's arithmetic is exact.
@@ -27,7 +27,7 @@ fn tenants(original: TableFile, thinned: TableFile, list: Size) -> List<Tenant> 
     suited_by = every_list(axis).filter(values => {
       var axes = table.axes.map(used => thinned.axes[used])
       axes[d] = samples.axis(axis.name, values)
-      is_close_on(original, at, axes)
+      plain.is_close_on(original, at, axes)
     })
 
     values_per_line = table.values.size / thinned.axes[list].ticks.size
@@ -46,24 +46,6 @@ fn every_list(axis: Axis) -> List<List<i32>> {
   }
 
   lists.filter(list => list.last() == axis.ticks.last()?.value).sorted_by(list => list.size)
-}
-
-// Whether a table would be within its tolerance if it kept only these axes' lines.
-fn is_close_on(original: TableFile, at: Size, axes: List<Axis>) -> Bool {
-  table = original.tables[at]
-  var values = List<i32>()
-  for index, point in plain.points(original, table) {
-    if every d, axis in axes { axis.ticks.any(tick => tick.value == point[d]) } {
-      values.push(table.values[index])
-    }
-  }
-
-  kept = Table { ..table, axes: List.filled_by(axes.size, d => Size(d)), values }
-  plain.is_close(
-    TableFile { axes: original.axes, tables: [table] },
-    TableFile { axes, tables: [kept] },
-    0,
-  )
 }
 
 // Returns the length of the shortest list that suits all of these tables.
