@@ -27,6 +27,8 @@
     `--fit`, none changes.
 12. `--fit` never tightens a tolerance to less than one step, which is one in its table's last
     decimal place.
+13. Some tables are within tolerance on just their axes' ends and essential values, by exact
+    arithmetic. No file would be smaller if one such table, or all of them, kept only those.
 
 ## Other rules
 - The layout that this program defines is the students' format. It holds fixed-point numbers, so
@@ -39,7 +41,9 @@
   it can miss a saving that takes several changes at once. It also rounds toward safety, so it may
   keep a line whose loss would make an error exactly the tolerance, and on an axis of more than 33
   values it doesn't try every choice of lines. With more than nine lists on one axis, it doesn't
-  look for a joint list for every pair.
+  look for a joint list for every pair. None of that excuses a miss of rule 13.
+- Tables are only cut down to their ends and essential values after that search, and only where it
+  helps. So that never makes a file larger.
 - The speed that README.md gives for many tables is enough.
 - A tolerance is an absolute amount in the table's own units, and an error may equal it.
 - An essential value is kept by every table that used its axis, even one that gets its own list.

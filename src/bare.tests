@@ -5,6 +5,7 @@ import ./binary
 import ./plain
 import ./samples
 import ./tables { Axis, Name, Table, TableFile }
+import ./text_form
 import ./thin
 
 fn bare_axes(file: TableFile, table: Table) -> List<Axis> {
@@ -17,7 +18,7 @@ fn bare_axes(file: TableFile, table: Table) -> List<Axis> {
 
 // Makes a file whose tables stray as far as they may from what their bare axes give, and sometimes
 // further. Some spans don't divide the search's fine steps, so that it has to round.
-fn flickering_file(seed: u64) -> TableFile {
+pub fn flickering_file(seed: u64) -> TableFile {
   var rng = random.new(seed)
   names: List<Name> = ["x", "y", "a_name_that_makes_its_lists_dear"]
   axes = names.map(name => {
@@ -99,4 +100,31 @@ test "no file would be smaller with bare axes for one table that they suit, or a
   expect_no_saving(flickering_file(seed))
   expect_no_saving(samples.random_file(seed))
   expect_no_saving(samples.shaped_file(seed, :namesakes))
+}
+
+// Returns how many values each table keeps.
+fn kept_counts(text: Str) -> List<Size> {
+  original = text_form.parse(text)
+  thinned = thin.thin(original)
+  _ = audit.check(original, thinned)
+  thinned.tables.map(table => table.values.size)
+}
+
+test "an error that's exactly the tolerance is allowed, though the search has to round" {
+  // The center is the middle of 1/17 and -1/17.
+  text = "axis x 0 1 17\naxis y 0 1 2\ntable t over x y within 1\n0 1 0\n1 -1 0\n1 1 -1"
+  expect kept_counts(text) == [4]
+}
+
+test "one that's a hair over it isn't" {
+  expect kept_counts("axis x 0 1999999999 2000000000\ntable t over x within 1\n0 2 1") == [3]
+}
+
+test "tables move together if none would pay for the new lists alone" {
+  (x, y) = ("x".repeat(20), "y".repeat(20))
+  axes = "axis {x} 0 1 2 3\naxis {y} 0 1 2 3\n"
+  values = "over {x} {y} within 1\n0 -1 1 0\n-1 1 -1 1\n1 -1 1 -1\n0 1 -1 0\n"
+  exact = "table exact {values.replace("within 1", "within 0")}"
+  expect kept_counts("{axes}{exact}table a {values}") == [16, 16]
+  expect kept_counts("{axes}{exact}table a {values}table b {values}") == [16, 4, 4]
 }

@@ -1,5 +1,5 @@
-// Exact straight-line interpolation in a table. This is the judge of a thinned table, so it shares
-// no arithmetic with the search that proposes one.
+// Exact straight-line interpolation in a table. This is the judge of a thinned table, so it uses
+// none of the arithmetic of the search that proposes one.
 import big { Integer }
 import ./tables { Axis, TableFile, Tick, grid_size }
 

@@ -21,6 +21,13 @@ pub type Profile { samples: List<Sample>, pub readonly width: Size, pub readonly
 
 // `kept` has the lines of each of the grid's axes. Those of the axis `along` are ignored.
 pub fn Profile.new(grid: Grid, kept: [Lines], along: Size, limit: Int) -> Profile {
+  count = grid.axes[along].ticks.size
+  by_line = gather_lines(interpolate(grid, kept, along), count, stride(grid, along))
+  Profile { samples: by_line, width: grid.values.size / count, limit }
+}
+
+// Returns a sample for each grid point, when each axis but `except` has only its kept lines.
+pub fn interpolate(grid: Grid, kept: [Lines], except: Size? = none) -> List<Sample> {
   var samples = grid.values.map(value => {
     exact = Int(value) * fine
     Sample { low: exact, high: exact, original: exact }
@@ -28,12 +35,10 @@ pub fn Profile.new(grid: Grid, kept: [Lines], along: Size, limit: Int) -> Profil
 
   // Interpolating along one axis after another is the same as interpolating in a cell.
   for d, axis in grid.axes {
-    if d != along { fill_gaps(edit samples, axis, kept[d], stride(grid, d)) }
+    if d != except { fill_gaps(edit samples, axis, kept[d], stride(grid, d)) }
   }
 
-  count = grid.axes[along].ticks.size
-  by_line = gather_lines(samples, count, stride(grid, along))
-  Profile { samples: by_line, width: grid.values.size / count, limit }
+  samples
 }
 
 pub fn Profile.line(self, at: Size) -> [Sample] { @samples[at * @width..(at + 1) * @width] }

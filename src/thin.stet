@@ -4,7 +4,10 @@
 // round gives each of a table's axes an equal part. Later rounds spend what's left, until one gains
 // nothing. The best of several such attempts is then tidied, in the same way. Each choice is
 // measured against the original values, so errors never pile up.
+//
+// Last, tables move to their bare axes wherever those are enough and make the file smaller.
 import parallel
+import ./bare
 import ./binary
 import ./lookup { Grid }
 import ./profiles { Lines, Profile, fine }
@@ -40,9 +43,9 @@ const attempts: List<(Order, Lists)> = [
 
 pub fn thin(file: TableFile) -> TableFile {
   job = Job.new(file)
-  plans = parallel.map(attempts, ((order, start)) => job.search(order, start))
-  var best = copy plans.min_by(plan => job.cost(plan)) else panic("there's more than one attempt")
-  while job.round(edit best, :first_to_last, :whole_tolerance, :tidied) {}
+  var best = job.best_attempt()
+  able = job.suited_by_bare_axes(best)
+  while job.strip_each(edit best, able) or job.strip_all(edit best, able) { job.tidy(edit best) }
   job.apply(best)
 }
 
@@ -61,6 +64,13 @@ fn Job.cost(self, plan: Plan) -> (Int, Int) {
   (binary.file_size(thinned), thinned.axes.size)
 }
 
+fn Job.best_attempt(self) -> Plan {
+  plans = parallel.map(attempts, ((order, start)) => @search(order, start))
+  var best = copy plans.min_by(plan => @cost(plan)) else panic("there's more than one attempt")
+  @tidy(edit best)
+  best
+}
+
 fn Job.search(self, order: Order, start: Lists) -> Plan {
   var plan = @first_plan(order, start)
   while @round(edit plan, order, :whole_tolerance, :own_allowed) {}
@@ -75,6 +85,70 @@ fn Job.first_plan(self, order: Order, lists: Lists) -> Plan {
   }
 
   plan
+}
+
+fn Job.tidy(self, edit plan: Plan) {
+  while @round(edit plan, :first_to_last, :whole_tolerance, :tidied) {}
+}
+
+// Returns the tables that are within their tolerances on their bare axes.
+fn Job.suited_by_bare_axes(self, plan: Plan) -> List<Size> {
+  parallel.filter(List.filled_by(@grids.size, at => Size(at)), at => {
+    (grid, kept) = (@grids[at], @bare_lines(at))
+    if plan.kept[at] == kept { return true }
+    axes = List.filled_by(kept.size, d => with_lines(grid.axes[d], kept[d]))
+    bare.is_enough(grid, Grid { axes, values: kept_values(grid, kept) }, @file.tables[at].tolerance)
+  })
+}
+
+fn Job.bare_lines(self, table: Size) -> List<Lines> { @grids[table].axes.map(bare.lines) }
+
+// Moves each of these tables to its bare axes if that alone saves bytes, and returns whether any
+// did. Weighing the whole file for each would take too long with many tables.
+fn Job.strip_each(self, edit plan: Plan, able: [Size]) -> Bool {
+  var user_counts = Map<(Size, Lines), Int>(), is_better = false
+  for at, table in @file.tables {
+    for d, axis in table.axes { user_counts.increment((axis, plan.kept[at][d])) }
+  }
+
+  for at in able {
+    (axes, had, kept) = (@file.tables[at].axes, copy plan.kept[at], @bare_lines(at))
+    var saved = binary.value_bytes * (value_count(had) - value_count(kept))
+    for d, axis in axes {
+      if had[d] == kept[d] { continue }
+      name = @file.axes[axis].name
+      if user_counts.get((axis, had[d])) == 1 { saved += binary.axis_size(name, had[d].size) }
+      if (user_counts.get((axis, kept[d])) else 0) == 0 {
+        saved -= binary.axis_size(name, kept[d].size)
+      }
+    }
+
+    if saved <= 0 { continue }
+    for d, axis in axes {
+      user_counts.get_or_insert((axis, had[d]), 0) -= 1
+      user_counts.increment((axis, kept[d]))
+    }
+
+    plan.kept[at] = kept
+    is_better = true
+  }
+
+  is_better
+}
+
+// Moves all of these tables to their bare axes if that's better, and returns whether it was.
+fn Job.strip_all(self, edit plan: Plan, able: [Size]) -> Bool {
+  var stripped = copy plan
+  for at in able { stripped.kept[at] = @bare_lines(at) }
+  if stripped == plan or @cost(stripped) >= @cost(plan) { return false }
+  plan = stripped
+  true
+}
+
+fn value_count(kept: [Lines]) -> Int {
+  var count = 1
+  for lines in kept { count *= lines.size }
+  count
 }
 
 fn all_lines(axis: Axis) -> Lines { List.filled_by(axis.ticks.size, line => Size(line)) }

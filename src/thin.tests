@@ -275,3 +275,10 @@ test "a flat table that flickers keeps only its corners" {
   expect outline(text) == "axis x 0 49; axis y 0 49; table t over x y within 1"
   expect binary.encode(thin(text_form.parse(text))).size == 82
 }
+
+test "trying bare axes keeps every promise, and never makes a file larger" (seed: u64) {
+  original = bare.flickering_file(seed)
+  expect_promises(original)
+  job = Job.new(original)
+  expect binary.encode(thin(original)).size <= binary.encode(job.apply(job.best_attempt())).size
+}

@@ -35,3 +35,20 @@ spare=$((5000000 - $(wc -c < out.aero)))
 test "$(sed -n 2p report)" = "Fits in 5000000 bytes with $spare to spare, at 0% of the tolerances."
 test "$(grep -c 'kept, tolerance 0.0001, tightened from 0.0200$' report)" -eq 2
 test "$(grep -c '^  No errors' report)" -eq 2
+
+# A million values that flicker within their tolerance need only the corners.
+awk 'BEGIN {
+  for (n = 1; n <= 2; n++) {
+    printf "axis %s", (n == 1 ? "x" : "y")
+    for (i = 0; i < 1000; i++) printf " %d", i
+    print ""
+  }
+  print "table t over x y within 1"
+  for (x = 0; x < 1000; x++) for (y = 0; y < 1000; y++) {
+    print (x % 999 == 0 && y % 999 == 0 ? 0 : 1 - 2 * ((x + y) % 2))
+  }
+}' > in.txt
+
+"$PROGRAM" pack in.txt in.aero > /dev/null
+"$PROGRAM" thin in.aero out.aero > report
+test "$(($(wc -c < out.aero)))" -eq 82
