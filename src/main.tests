@@ -280,6 +280,43 @@ test "the examples of fitting in README.md" with scenarios {
   })
 }
 
+test "allowing more doesn't make the glider fail to fit" with scenarios {
+  expected = """
+    Wrote 495 bytes, down from 4364.
+    Fits in 512 bytes with 17 to spare, at 173% of the tolerances.
+
+    lift: 36 of 520 values kept, tolerance 0.034, loosened from 0.020
+      speed   3 of 8 kept  shared by 2 tables
+      flap    2 of 5 kept  shared by 2 tables
+      alpha  6 of 13 kept  its own axis
+      Over the original tolerance: 0 of 520 points
+
+    drag: 42 of 520 values kept, tolerance 0.0069, loosened from 0.0040
+      speed     3 of 8 kept  shared by 2 tables
+      flap      2 of 5 kept  shared by 2 tables
+      alpha/2  7 of 13 kept  its own axis
+      Over the original tolerance: 189 of 520 points
+
+    """
+
+  with_glider(() => {
+    expect run_command("thin glider.aero out.aero --fit 512 --up-to {each(180, 190)} --worst 0")
+      == CommandResult { stdout: expected }
+  })
+}
+
+test "the glider isn't loosened when tightening would fit" with scenarios {
+  text = glider.utf8() else panic("it's text")
+  tight = text.replace("within 0.020", "within 0.006").replace("within 0.0040", "within 0.0013")
+  with_tool(() => {
+    scenarios.write_file("in.txt", tight)
+    expect run_command("pack in.txt in.aero").exit_code == 0
+    expect run_command("thin in.aero out").stdout.starts_with("Wrote 1339 bytes")
+    printed = run_command("thin in.aero out --fit 1300 --up-to {each(100, 200)}").stdout
+    expect printed.contains("tightened from 0.006") and printed.contains("tightened from 0.0013")
+  })
+}
+
 test "the example is refused with two of its axes swapped" with scenarios {
   text = glider.utf8() else panic("it's text")
   problem = "line 8: table lift needs 5 values on each line, one for each flap, but has 13"
