@@ -31,13 +31,20 @@ pub TooLarge is Shown {
 // Returns a level whose file fits, and which is 0 or is just above one whose file doesn't.
 pub fn choose_level(file: TableFile, goal: Goal) -> Level fails TooLarge {
   spec room = goal.room.value()
-  spec plain_fits = thinned_size(file, 100, goal.held) <= room
-  claim succeeds == (plain_fits or thinned_size(file, goal.up_to, goal.held) <= room)
   claim if succeeds {
     result <= goal.up_to
-      and (result <= 100) == plain_fits
       and thinned_size(file, result, goal.held) <= room
       and (result == 0 or thinned_size(file, result - 1, goal.held) > room)
+  }
+
+  // Nothing is loosened or refused if level 100 fits, or one of the 50 below it.
+  claim every level in 50..=100 {
+    if thinned_size(file, level, goal.held) <= room { succeeds and result <= 100 }
+  }
+
+  // Nothing is refused if the highest allowed level fits, or one of the 50 below it.
+  claim every level in goal.up_to - 50..=goal.up_to {
+    if thinned_size(file, level, goal.held) <= room { succeeds }
   }
 
   goal.search(level => thinned_size(file, level, goal.held))

@@ -36,20 +36,22 @@ test "level 0 is chosen if it fits and level 100 does" {
   expect goal(1, 100).search(level => if level % 100 == 0 { 1 } else { 2 }) == 0
 }
 
-test "it fails if neither level 100 nor the ceiling fits, even if all the others do" {
-  expect goal(1, 200).search(level => if level is 100 | 200 { level } else { 1 }) fails :at_ceiling(
-    200,
-    200,
-    201,
-  )
+test "a level that alone fits is found just if it's at most 50 below level 100 or the ceiling" {
+  up_to = each(100, 101, 120, 150, 151, 152, 200, 10_000)
+  for only in 0..=10_000 {
+    found = goal(1, up_to).search(level => if level == only { 1 } else { 2 }) catch _ { -1 }
+    expect found == if 50 <= only <= 100 or up_to - 50 <= only <= up_to { only } else { -1 }
+  }
 }
 
 test "the rules hold where sizes rise and fall at random" (seed: u64, up_to: Ceiling) {
   var rng = random.new(seed)
-  sizes = List.filled_by(10_001, _ => rng.between(1, 9))
-  for room in 0..=9 {
+  sizes = List.filled_by(10_001, _ => rng.between(1, 200))
+  for room in [0, 1, 2, 3, 5, 10, 30, 100, 199, 200] {
+    tighter = sizes[50..=100].find_where(size => size <= room).map(at => 50 + at)
+    looser = sizes[up_to - 50..=up_to].find_where(size => size <= room).map(at => up_to - 50 + at)
     found = goal(room, up_to).search(level => sizes[level]) catch e {
-      expect sizes[100] > room and sizes[up_to] > room
+      expect tighter is none and looser is none
       match e {
         :even_at_highest(size) => expect size == sizes[10_000] and size > room
         :at_ceiling(size, ceiling, would_fit) => {
@@ -63,10 +65,11 @@ test "the rules hold where sizes rise and fall at random" (seed: u64, up_to: Cei
     }
 
     expect sizes[found] <= room and (found == 0 or sizes[found - 1] > room)
-    expect if sizes[100] <= room {
-      found <= 100
+    if tighter is some(lowest) {
+      expect found <= if sizes[100] <= room { 100 } else { lowest }
     } else {
-      sizes[up_to] <= room and 100 < found <= up_to
+      expect looser is some(lowest)
+        and 100 < found <= if sizes[up_to] <= room { up_to } else { lowest }
     }
   }
 }
