@@ -82,9 +82,10 @@
   tolerances.
 - At a level, a tolerance that isn't held or 0 is scaled and rounded down, and is then raised to one
   step if it's less. That goes for level 0 too, even when there's room for the whole input.
-- `--fit` takes no longer than about twenty plain runs at the levels that it tries.
-- If level 100 fits, `--fit` chooses from 0 to 100. Otherwise, if the highest allowed level fits, it
-  chooses from 101 to that. If neither fits it exits with 4, even if some other level would fit.
+- If level 100 fits, `--fit` chooses from 0 to 100. Otherwise it takes the lowest from 50 to 99 that
+  fits, and looks lower only if that's 50. Failing those, if the highest allowed level fits, it
+  chooses from 101 to that. Otherwise it takes the lowest of the 50 below that level that fits, and
+  looks lower, down to 101, only if that's the first of them. If none fits it exits with 4.
 - The chosen level fits, and is 0 or is just above one that doesn't. Sizes don't always fall as
   levels rise, so it may not be the lowest that fits, but it's the same on every run. The same goes
   for the level that exit code 4's message suggests, which always works as `--up-to`.

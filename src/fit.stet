@@ -6,6 +6,10 @@ import ./levels { Level }
 import ./tables { TableFile }
 import ./thin
 
+// Sizes don't always fall as levels rise. So when level 100 or the highest allowed doesn't fit,
+// this many below it are tried too.
+const extra_levels = 50
+
 // The most bytes that a file may take.
 pub type Room = Integer where it.sign() >= 0, "has to be a whole number from 0 up"
 
@@ -33,6 +37,7 @@ pub fn choose_level(file: TableFile, goal: Goal) -> Level fails TooLarge {
   spec room = goal.room.value()
   claim if succeeds {
     result <= goal.up_to
+      and thinned_size(file, result, goal.held) returns _
       and thinned_size(file, result, goal.held) <= room
       and (result == 0 or thinned_size(file, result - 1, goal.held) > room)
   }
@@ -47,6 +52,19 @@ pub fn choose_level(file: TableFile, goal: Goal) -> Level fails TooLarge {
     if thinned_size(file, level, goal.held) <= room { succeeds }
   }
 
+  // Where it's one of those 50 that fits, the level is no higher than that one.
+  claim if succeeds and thinned_size(file, 100, goal.held) > room {
+    every level in 50..100 {
+      if thinned_size(file, level, goal.held) <= room { result <= level }
+    }
+  }
+
+  claim if succeeds and result > 100 and thinned_size(file, goal.up_to, goal.held) > room {
+    every level in goal.up_to - 50..goal.up_to {
+      if thinned_size(file, level, goal.held) <= room { result <= level }
+    }
+  }
+
   goal.search(level => thinned_size(file, level, goal.held))
 }
 
@@ -56,20 +74,50 @@ pub fn thinned_size(file: TableFile, level: Level, held: [Text]) -> Int {
   binary.file_size(thin.thin(levels.apply(file, level, held)))
 }
 
-// Each size costs a whole thinning, so this asks for no more than 17.
+// Each size costs a whole thinning. This asks for no more than 9 if level 100 fits, and otherwise
+// for no more than 117.
 fn Goal.search(self, size_at: fn(Level) -> Int) -> Level fails TooLarge {
   plain_size = size_at(levels.unchanged)
-  if @has_room_for(plain_size) {
-    return if @has_room_for(size_at(0)) { 0 } else { @bisect(0, levels.unchanged, size_at) }
+  if @has_room_for(plain_size) { return @tighten(levels.unchanged, size_at) }
+
+  tightest = levels.unchanged - extra_levels
+  if @lowest_fit(tightest, levels.unchanged, size_at) is some(level) {
+    return if level > tightest { level } else { @tighten(level, size_at) }
   }
 
   allowed_size = if @up_to == levels.unchanged { plain_size } else { size_at(@up_to) }
   prove allowed_size == size_at(@up_to)
   if @has_room_for(allowed_size) { return @bisect(levels.unchanged, @up_to, size_at) }
 
+  first_untried = max(@up_to - extra_levels, levels.unchanged + 1)
+  if @lowest_fit(first_untried, @up_to, size_at) is some(level) {
+    return if level > first_untried { level } else { @bisect(levels.unchanged, level, size_at) }
+  }
+
   highest_size = if @up_to == levels.highest { allowed_size } else { size_at(levels.highest) }
   if not @has_room_for(highest_size) { fail :even_at_highest(highest_size) }
   fail :at_ceiling(allowed_size, @up_to, @bisect(@up_to, levels.highest, size_at))
+}
+
+// Returns the first level in `from..to` that fits.
+fn Goal.lowest_fit(self, from: Level, to: Level, size_at: fn(Level) -> Int) -> Level? {
+  claim if result is some(level) { from <= level < to and size_at(level) <= @room.value() }
+  claim every level in from..(result else to) { size_at(level) > @room.value() }
+
+  for level in from..to {
+    if @has_room_for(size_at(level)) { return level }
+  }
+
+  none
+}
+
+// Spends spare room on accuracy, starting from a level that fits.
+fn Goal.tighten(self, enough: Level, size_at: fn(Level) -> Int) -> Level {
+  proved require enough > 0 and size_at(enough) <= @room.value()
+  claim result <= enough and size_at(result) <= @room.value()
+  claim result == 0 or size_at(result - 1) > @room.value()
+
+  if @has_room_for(size_at(0)) { 0 } else { @bisect(0, enough, size_at) }
 }
 
 // Closes in from a level that doesn't fit and a higher one that does, until they're neighbors.

@@ -7,7 +7,7 @@ fn goal(room: Size, up_to: Ceiling) -> Goal {
 // Sizes that fall by a byte at each level, down to 1.
 fn falling(level: Level) -> Int { 10_001 - level }
 
-test "where sizes only fall, it finds the lowest level that fits, in at most 17 tries" {
+test "where sizes only fall, it finds the lowest level that fits, and tries none twice" {
   up_to = each(100, 101, 150, 9999, 10_000)
   for lowest in 0..=10_000 {
     var tried = List<Int>()
@@ -20,7 +20,8 @@ test "where sizes only fall, it finds the lowest level that fits, in at most 17 
     }
 
     expect found == min(lowest, up_to)
-    expect tried.size <= 17 and Set.of(tried).size == tried.size
+    expect tried.size <= if lowest <= 100 { 9 } else if lowest <= up_to { 66 } else { 117 }
+    expect Set.of(tried).size == tried.size
   }
 }
 
@@ -46,7 +47,8 @@ test "a level that alone fits is found just if it's at most 50 below level 100 o
 
 test "the rules hold where sizes rise and fall at random" (seed: u64, up_to: Ceiling) {
   var rng = random.new(seed)
-  sizes = List.filled_by(10_001, _ => rng.between(1, 200))
+  var sizes = List.filled_by(10_001, _ => rng.between(1, 200))
+  if rng.chance(0.5) { sizes[10_000] = 1 }  // Otherwise there'd seldom be a level to suggest.
   for room in [0, 1, 2, 3, 5, 10, 30, 100, 199, 200] {
     tighter = sizes[50..=100].find_where(size => size <= room).map(at => 50 + at)
     looser = sizes[up_to - 50..=up_to].find_where(size => size <= room).map(at => up_to - 50 + at)

@@ -5,6 +5,7 @@ The format here is written from the comment at the top of src/binary.stet, and t
 Python's fractions. So a slip that the program makes alike in writing and reading shows here.
 It runs in an empty folder.
 """
+import functools
 import itertools
 import math
 import os
@@ -189,6 +190,7 @@ def check_fit(original, rng):
     held = [table.name for table in original.tables if rng.random() < 0.25]
     up_to, count = rng.choice([100, 101, 700, 10000]), rng.choice([0, 3])
 
+    @functools.cache
     def plain(level):
         Path("scaled").write_bytes(encode(at_level(original, level, held)))
         thin("scaled", "plain").check_returncode()
@@ -207,10 +209,13 @@ def check_fit(original, rng):
     old = encode(File(1, [], []))
     Path("out").write_bytes(old)
     run = fit(up_to)
-    if fits(100) or fits(up_to):
+    # Each of these is tried only if none before it fits.
+    allowed = [100, *range(50, 100), up_to, *range(up_to - 50, up_to)]
+    enough = next(filter(fits, allowed), None)
+    if enough is not None:
         assert run.returncode == 0, run.stderr
         level = int(re.search(r"at (\d+)% of the tolerances", run.stdout)[1])
-        assert level <= 100 if fits(100) else 100 < level <= up_to
+        assert level <= enough and (level <= 100) == (enough <= 100)
         assert fits(level) and (level == 0 or not fits(level - 1))
         assert Path("out").read_bytes() == plain(level)
         spare = room - len(plain(level))
