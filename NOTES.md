@@ -1,9 +1,7 @@
 # Notes
 
 ## Open questions about the spec
-- Should `--fit` raise a tolerance of 0 to one step? The ticket that added the step says to use one
-  step whenever the scaled tolerance is less. But that would loosen an exact table beyond what any
-  `--up-to` allows, against rule 11. So a tolerance of 0 stays 0 at every level.
+None.
 
 ## Rules that must always hold
 1. At every original grid point, the new table is within its tolerance of the original value, by
@@ -44,6 +42,7 @@
   look for a joint list for every pair. None of that excuses a miss of rule 13.
 - Tables are only cut down to their ends and essential values after that search, and only where it
   helps. So that never makes a file larger.
+- The findings in REVIEWS.md that no rule here rules out are accepted limits.
 - The speed that README.md gives for many tables is enough.
 - A tolerance is an absolute amount in the table's own units, and an error may equal it.
 - An essential value is kept by every table that used its axis, even one that gets its own list.
