@@ -72,8 +72,8 @@ None.
   descriptor, such as /dev/fd/3, is judged by the file that it leads to.
 - An output that's the input is reported as that, even if it's /dev/null. One that's standard output
   is reported next, and only then one that holds the wrong thing.
-- /dev/null is known by what it is, so /dev/stdout is allowed when it leads there. /dev/tty counts as
-  standard output whenever that's a terminal.
+- /dev/null is known by what it is, so /dev/stdout is allowed when it leads there. /dev/tty counts
+  as standard output whenever that's a terminal.
 - Devices and pipes are never read. A device or /dev/stderr is written directly, and a named pipe is
   refused with exit code 3.
 - The file is saved before the report is printed, so it's there in full even if printing fails.
