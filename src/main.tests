@@ -25,6 +25,24 @@ fn with_tool(scene: fn()) {
   scenarios.run(main, autostart: false, files: files, scene)
 }
 
+// Writes the text to NAME.txt, and packs that into NAME.aero.
+fn pack_text(text: Str, name: Str = "in") -> CommandResult {
+  scenarios.write_file("{name}.txt", text)
+  run_command("pack {name}.txt {name}.aero")
+}
+
+// Typed tables, the name of their files, and how many bytes they take when they're packed.
+data Typed { text: Text, name: Text = "in", packed_size: Int }
+
+// Runs a test's commands on a machine that also has these tables, in NAME.txt and NAME.aero.
+fn with_packed(typed: Typed, scene: fn()) {
+  with_tool(() => {
+    expect pack_text(typed.text, typed.name)
+      == CommandResult { stdout: "Wrote {typed.packed_size} bytes.\n" }
+    scene()
+  })
+}
+
 fn refusal(exit_code: u8, message: Str) -> CommandResult {
   CommandResult { exit_code, stderr: "thinner: {message}\n" }
 }
@@ -39,9 +57,9 @@ test "unpack prints what was packed" with scenarios {
 
 test "each kind of failure has its exit code, and writes nothing" with scenarios {
   with_tool(() => {
-    scenarios.write_file("bad.txt", "axis v 2 1")
-    expect run_command("pack bad.txt out")
-      == refusal(1, "bad.txt: line 1: 1 isn't above the value before it")
+    expect pack_text("axis v 2 1")
+      == refusal(1, "in.txt: line 1: 1 isn't above the value before it")
+    expect read_file_bytes("in.aero") is none
     expect run_command("unpack wing.txt")
       == refusal(1, "wing.txt: at byte 0: this isn't a binary table file")
     expect run_command("unpack x") == refusal(1, "x: no such file or folder")
@@ -102,9 +120,8 @@ test "thin writes the smaller file, and reports on it" with scenarios {
 
 test "thin lists the larger of two errors that are shown alike" with scenarios {
   with_tool(() => {
-    scenarios.write_file("near.txt", "axis x 0 1 2 3000\ntable t over x within 5\n0 -1 -1 1")
-    expect run_command("pack near.txt near.aero").exit_code == 0
-    printed = run_command("thin near.aero out --worst 1").stdout
+    expect pack_text("axis x 0 1 2 3000\ntable t over x within 5\n0 -1 -1 1").exit_code == 0
+    printed = run_command("thin in.aero out --worst 1").stdout
     expect printed.ends_with("of tolerance\n    2        -1  0.001  +1.001           21%\n")
   })
 }
@@ -167,25 +184,16 @@ test "an output that can't be read isn't replaced" with scenarios {
   })
 }
 
-const glider: [u8] = embed "../example/glider.txt"
-
-// Runs a test's commands on a machine that has glider.txt, and the same tables in glider.aero.
-fn with_glider(scene: fn()) {
-  with_tool(() => {
-    scenarios.write_file("glider.txt", glider)
-    expect run_command("pack glider.txt glider.aero")
-      == CommandResult { stdout: "Wrote 4364 bytes.\n" }
-    scene()
-  })
-}
+const glider_text: Str = embed "../example/glider.txt"
+const glider = Typed { text: glider_text, name: "glider", packed_size: 4364 }
 
 test "a slip doesn't destroy the typed tables, or another original" with scenarios {
-  with_glider(() => {
+  with_packed(glider, () => {
     expect run_command("thin glider.aero glider.txt")
       == refusal(2, "glider.txt: exists and isn't a thinned table file")
     expect run_command("pack wing.txt glider.txt")
       == refusal(2, "glider.txt: exists and isn't a table file")
-    expect read_file_bytes("glider.txt") == glider
+    expect read_file_bytes("glider.txt") == glider.text.bytes
 
     expect run_command("thin glider.aero wing.aero")
       == refusal(2, "wing.aero: exists and isn't a thinned table file")
@@ -194,7 +202,7 @@ test "a slip doesn't destroy the typed tables, or another original" with scenari
 }
 
 test "the file isn't written to standard output" with scenarios {
-  with_glider(() => {
+  with_packed(glider, () => {
     // This machine has no such device until it's given one.
     scenarios.write_file("/dev/stdout", "")
     command = each("thin glider.aero /dev/stdout --fit 1024", "pack glider.txt /dev/stdout")
@@ -254,7 +262,7 @@ test "a file is replaced just if it's empty, or its header is one that the comma
 }
 
 test "the example in README.md" with scenarios {
-  with_glider(() => {
+  with_packed(glider, () => {
     printed = run_command("thin glider.aero small.aero --worst 2").stdout
     expect printed.starts_with("Wrote 602 bytes, down from 4364.\n")
   })
@@ -262,7 +270,7 @@ test "the example in README.md" with scenarios {
 
 test "the examples of fitting in README.md" with scenarios {
   start = "thin glider.aero small.aero --fit"
-  with_glider(() => {
+  with_packed(glider, () => {
     expect run_command("{start} 1024").stdout.contains("with 181 to spare, at 50% of")
     expect run_command("{start} 5000").stdout.contains(
       "with 636 to spare, at 0% of the tolerances.\n\n"
@@ -299,18 +307,17 @@ test "allowing more doesn't make the glider fail to fit" with scenarios {
 
     """
 
-  with_glider(() => {
+  with_packed(glider, () => {
     expect run_command("thin glider.aero out.aero --fit 512 --up-to {each(180, 190)} --worst 0")
       == CommandResult { stdout: expected }
   })
 }
 
 test "the glider isn't loosened when tightening would fit" with scenarios {
-  text = glider.utf8() else panic("it's text")
-  tight = text.replace("within 0.020", "within 0.006").replace("within 0.0040", "within 0.0013")
+  tight =
+    glider.text.replace("within 0.020", "within 0.006").replace("within 0.0040", "within 0.0013")
   with_tool(() => {
-    scenarios.write_file("in.txt", tight)
-    expect run_command("pack in.txt in.aero").exit_code == 0
+    expect pack_text(tight).exit_code == 0
     expect run_command("thin in.aero out").stdout.starts_with("Wrote 1339 bytes")
     printed = run_command("thin in.aero out --fit 1300 --up-to {each(100, 200)}").stdout
     expect printed.contains("tightened from 0.006") and printed.contains("tightened from 0.0013")
@@ -318,12 +325,11 @@ test "the glider isn't loosened when tightening would fit" with scenarios {
 }
 
 test "the example is refused with two of its axes swapped" with scenarios {
-  text = glider.utf8() else panic("it's text")
   problem = "line 8: table lift needs 5 values on each line, one for each flap, but has 13"
+  swapped = glider.text.replace("over speed flap alpha", "over speed alpha flap")
   with_tool(() => {
-    scenarios.write_file("in.txt", text.replace("over speed flap alpha", "over speed alpha flap"))
-    expect run_command("pack in.txt out") == refusal(1, "in.txt: {problem}")
-    expect read_file_bytes("out") is none
+    expect pack_text(swapped) == refusal(1, "in.txt: {problem}")
+    expect read_file_bytes("in.aero") is none
   })
 }
 
@@ -345,16 +351,13 @@ test "a pasted column is packed, and unpacks as rows" with scenarios {
 
     """
 
-  with_tool(() => {
-    scenarios.write_file("in.txt", pasted)
-    expect run_command("pack in.txt in.aero") == CommandResult { stdout: "Wrote 131 bytes.\n" }
+  with_packed(Typed { text: pasted, packed_size: 131 }, () => {
     expect run_command("unpack in.aero") == CommandResult { stdout: expected }
   })
 }
 
-// Runs a test's commands on a machine that has two small curves in in.aero.
-fn with_curves(scene: fn()) {
-  text = """
+const curves = Typed {
+  text: """
     axis alpha 0 2 4 6 8
     axis speed 10 20 30
     table lift over alpha within 0.10
@@ -362,13 +365,8 @@ fn with_curves(scene: fn()) {
     table drag over speed within 0.004
     0.030 0.020 0.021
 
-    """
-
-  with_tool(() => {
-    scenarios.write_file("in.txt", text)
-    expect run_command("pack in.txt in.aero") == CommandResult { stdout: "Wrote 136 bytes.\n" }
-    scene()
-  })
+    """,
+  packed_size: 136,
 }
 
 test "spare room tightens the tolerances" with scenarios {
@@ -388,7 +386,7 @@ test "spare room tightens the tolerances" with scenarios {
 
     """
 
-  with_curves(() => {
+  with_packed(curves, () => {
     expect run_command("thin in.aero out --fit 130") == CommandResult { stdout: expected }
     expect run_command("thin --up-to 900 --fit 130 in.aero out")
       == CommandResult { stdout: expected }
@@ -410,7 +408,7 @@ test "a file that doesn't fit is loosened only when that's allowed" with scenari
 
     """
 
-  with_curves(() => {
+  with_packed(curves, () => {
     expect run_command("thin in.aero out --fit 112")
       == refusal(4, "in.aero: needs 120 bytes at 100%, but would fit at 150%")
     expect run_command("thin in.aero out --fit 112 --up-to 149")
@@ -452,7 +450,7 @@ test "a held table keeps its tolerance, and the file stores those that were used
 
     """
 
-  with_curves(() => {
+  with_packed(curves, () => {
     expect run_command("thin in.aero out --fit 115 --up-to 300 --hold drag --worst 1")
       == CommandResult { stdout: expected_report }
     expect run_command("unpack out") == CommandResult { stdout: expected_file }
@@ -460,7 +458,7 @@ test "a held table keeps its tolerance, and the file stores those that were used
 }
 
 test "a file that can't fit leaves the old output as it was" with scenarios {
-  with_curves(() => {
+  with_packed(curves, () => {
     scenarios.write_file("out", "old")
     expect run_command("thin in.aero out --fit 111 --up-to 300 --hold drag")
       == refusal(4, "in.aero: needs 112 bytes even at 10000%")
@@ -485,17 +483,18 @@ test "a mistake in the options for fitting is named, and nothing is written" wit
     ("--fit 0 --hold lift --hold alpha", "in.aero has no table called alpha"),
   ]
 
-  with_curves(
+  with_packed(
+    curves,
     () => for (options, problem) in mistakes {
       run = run_command("thin in.aero out {options}")
       expect run.exit_code == 2 and run.stdout == "" and run.stderr.contains(problem)
       expect read_file_bytes("out") is none
-    }
+    },
   )
 }
 
 test "there's no limit on the room" with scenarios {
-  with_curves(() => {
+  with_packed(curves, () => {
     expect run_command("thin in.aero out --fit 100000000000000000136").stdout.lines()[1]
       == "Fits in 100000000000000000136 bytes with 100000000000000000000 to spare, "
         + "at 0% of the tolerances."
@@ -505,15 +504,15 @@ test "there's no limit on the room" with scenarios {
 test "a table with any name can be held" with scenarios {
   with_tool(
     () => for name in ["-Cm", "α", "a,b=c"] {
-      scenarios.write_file("in.txt", "axis x 0 1\ntable {name} over x within 5\n1 2")
-      expect run_command("pack in.txt in").exit_code == 0
-      expect run_command("thin in out --fit 99 --hold {name}").stdout.contains("tolerance 5\n")
+      expect pack_text("axis x 0 1\ntable {name} over x within 5\n1 2").exit_code == 0
+      printed = run_command("thin in.aero out --fit 99 --hold {name}").stdout
+      expect printed.contains("tolerance 5\n")
     }
   )
 }
 
 test "a fitted file can't replace its input, or be fitted again" with scenarios {
-  with_curves(() => {
+  with_packed(curves, () => {
     expect run_command("thin in.aero ./in.aero --fit 130")
       == refusal(2, "the output would overwrite the input")
     expect run_command("thin in.aero once --fit 130").exit_code == 0
@@ -522,8 +521,8 @@ test "a fitted file can't replace its input, or be fitted again" with scenarios 
   })
 }
 
-// Runs a test's commands on a machine that has a lift curve and a rounded straight line in in.aero.
-fn with_trim(trim_tolerance: Str, scene: fn()) {
+// A lift curve, and a straight line that has been rounded.
+fn lift_and_trim(trim_tolerance: Str) -> Typed {
   text = """
     axis alpha 0 2 4 6 8
     axis speed 10 20 30 40
@@ -534,11 +533,7 @@ fn with_trim(trim_tolerance: Str, scene: fn()) {
 
     """
 
-  with_tool(() => {
-    scenarios.write_file("in.txt", text)
-    expect run_command("pack in.txt in.aero") == CommandResult { stdout: "Wrote 144 bytes.\n" }
-    scene()
-  })
+  Typed { text, packed_size: 144 }
 }
 
 test "a coarsely written table doesn't waste the spare room" with scenarios {
@@ -560,7 +555,7 @@ test "a coarsely written table doesn't waste the spare room" with scenarios {
 
     """
 
-  with_trim("0.1", () => {
+  with_packed(lift_and_trim("0.1"), () => {
     expect run_command("thin in.aero out --fit 120 --worst 1") == CommandResult { stdout: expected }
   })
 }
@@ -591,7 +586,7 @@ test "level 0 leaves each table one step, and the file stores it" with scenarios
 
     """
 
-  with_trim("0.1", () => {
+  with_packed(lift_and_trim("0.1"), () => {
     expect run_command("thin in.aero out --fit 128 --worst 0")
       == CommandResult { stdout: expected_report }
     expect run_command("unpack out") == CommandResult { stdout: expected_file }
@@ -611,7 +606,7 @@ test "a held table isn't tightened to one step" with scenarios {
 
     """
 
-  with_trim("0.1", () => {
+  with_packed(lift_and_trim("0.1"), () => {
     expect run_command("thin in.aero out --fit 112 --hold lift --worst 0")
       == CommandResult { stdout: expected }
   })
@@ -626,7 +621,7 @@ test "a tolerance of 0 isn't loosened to one step, even if that would fit" with 
 
     """
 
-  with_trim("0", () => {
+  with_packed(lift_and_trim("0"), () => {
     options = each("", "--fit 1000", "--fit 128", "--fit 120 --up-to 10000")
     expect run_command("thin in.aero out {options}").stdout.ends_with(exact_trim)
     expect run_command("thin in.aero out --fit 112 --up-to 10000")
@@ -662,9 +657,7 @@ test "each table stops at its own step, even with room for the whole input" with
 
     """
 
-  with_tool(() => {
-    scenarios.write_file("in.txt", text)
-    expect run_command("pack in.txt in.aero") == CommandResult { stdout: "Wrote 107 bytes.\n" }
+  with_packed(Typed { text, packed_size: 107 }, () => {
     expect run_command("thin in.aero out --fit 1000 --worst 1")
       == CommandResult { stdout: expected }
   })
@@ -694,9 +687,7 @@ test "a table that flickers keeps only its ends and essential values" with scena
 
     """
 
-  with_tool(() => {
-    scenarios.write_file("in.txt", text)
-    expect run_command("pack in.txt in.aero") == CommandResult { stdout: "Wrote 176 bytes.\n" }
+  with_packed(Typed { text, packed_size: 176 }, () => {
     expect run_command("thin in.aero out.aero --worst 1") == CommandResult { stdout: expected }
   })
 }
