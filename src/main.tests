@@ -1,11 +1,8 @@
 // These tests run the real main on a simulated machine.
-import file_details
-import server/scenarios {
-  CommandResult, check_all_or_nothing, check_concurrent, read_file_bytes, run_command,
-}
+import server/scenarios { CommandResult, read_file_bytes, run_command }
 import ./samples
 
-const wing = """
+pub const wing = """
   axis speed 10 15 20! 25 30
   axis flap 0 10 20
 
@@ -18,24 +15,40 @@ const wing = """
 
   """
 
+// Typed tables, the name of their files, and how many bytes they take when they're packed.
+pub data Typed { text: Text, name: Text = "in", packed_size: Int }
+
+const glider_text: Str = embed "../example/glider.txt"
+pub const glider = Typed { text: glider_text, name: "glider", packed_size: 4364 }
+
+pub const curves = Typed {
+  text: """
+    axis alpha 0 2 4 6 8
+    axis speed 10 20 30
+    table lift over alpha within 0.10
+    0.00 0.40 0.75 1.00 1.01
+    table drag over speed within 0.004
+    0.030 0.020 0.021
+
+    """,
+  packed_size: 136,
+}
+
 // Runs a test's commands on a machine that has wing.txt, and the same tables in wing.aero.
-fn with_tool(scene: fn()) {
+pub fn with_tool(scene: fn()) {
   packed = binary.encode(text_form.parse(wing) catch e { panic("{e}") })
   files: List<(Str, [u8])> = [("wing.txt", wing.bytes), ("wing.aero", packed[..])]
   scenarios.run(main, autostart: false, files: files, scene)
 }
 
 // Writes the text to NAME.txt, and packs that into NAME.aero.
-fn pack_text(text: Str, name: Str = "in") -> CommandResult {
+pub fn pack_text(text: Str, name: Str = "in") -> CommandResult {
   scenarios.write_file("{name}.txt", text)
   run_command("pack {name}.txt {name}.aero")
 }
 
-// Typed tables, the name of their files, and how many bytes they take when they're packed.
-data Typed { text: Text, name: Text = "in", packed_size: Int }
-
 // Runs a test's commands on a machine that also has these tables, in NAME.txt and NAME.aero.
-fn with_packed(typed: Typed, scene: fn()) {
+pub fn with_packed(typed: Typed, scene: fn()) {
   with_tool(() => {
     expect pack_text(typed.text, typed.name)
       == CommandResult { stdout: "Wrote {typed.packed_size} bytes.\n" }
@@ -43,7 +56,7 @@ fn with_packed(typed: Typed, scene: fn()) {
   })
 }
 
-fn refusal(exit_code: u8, message: Str) -> CommandResult {
+pub fn refusal(exit_code: u8, message: Str) -> CommandResult {
   CommandResult { exit_code, stderr: "thinner: {message}\n" }
 }
 
@@ -69,18 +82,6 @@ test "each kind of failure has its exit code, and writes nothing" with scenarios
     expect run_command("pack wing.txt x/out") == refusal(3, "x/out: no such file or folder")
     expect read_file_bytes("out") is none and read_file_bytes("wing.txt") == wing.bytes
   })
-}
-
-test "a path that can't be looked up is blamed on the input or the output" with scenarios {
-  with_tool(() => {
-    too_long = "x".repeat(300)
-    expect run_command("thin {too_long} out").exit_code == 1
-    expect run_command("thin wing.aero {too_long}").exit_code == 3
-  })
-}
-
-test "whatever fails, pack writes all of its file or none" with scenarios {
-  with_tool(() => check_all_or_nothing("pack wing.txt out"))
 }
 
 test "thin writes the smaller file, and reports on it" with scenarios {
@@ -134,131 +135,6 @@ test "the reported sizes are those of the files" (seed: u64) with scenarios {
     written = read_file_bytes("out") else panic("nothing was written")
     expect printed.starts_with("Wrote {written.size} bytes, down from {original.size}.\n")
   })
-}
-
-test "thin won't replace its input, or spend a tolerance twice" with scenarios {
-  with_tool(() => {
-    expect run_command("thin wing.aero wing.aero")
-      == refusal(2, "the output would overwrite the input")
-    expect run_command("thin wing.aero ./wing.aero")
-      == refusal(2, "the output would overwrite the input")
-    expect run_command("unpack wing.aero").stdout == wing
-
-    expect run_command("thin wing.aero once").exit_code == 0
-    expect run_command("thin once twice")
-      == refusal(1, "once: already thinned, so start from its original")
-    expect read_file_bytes("twice") is none
-  })
-}
-
-test "whatever fails, thin writes all of its file or none" with scenarios {
-  with_tool(() => check_all_or_nothing("thin wing.aero out"))
-}
-
-test "two commands that write one file act as if they took turns" with scenarios {
-  with_tool(() => check_concurrent("thin wing.aero out", "pack wing.txt out"))
-}
-
-test "so do two that replace a thinned file, so that thin never replaces pack's" with scenarios {
-  with_tool(() => {
-    expect run_command("thin wing.aero out --fit 999").exit_code == 0
-    check_concurrent("thin wing.aero out", "pack wing.txt out")
-  })
-}
-
-test "whatever fails, an earlier output is replaced in full or not at all" with scenarios {
-  with_tool(() => {
-    expect run_command("thin wing.aero out --fit 999").exit_code == 0
-    check_all_or_nothing("thin wing.aero out")
-  })
-}
-
-test "an output that can't be read isn't replaced" with scenarios {
-  with_tool(() => {
-    scenarios.write_file("out", "")
-    scenarios.main_host()
-      .run_function(() => file_details.chmod("out", 0o200) catch e { panic("{e}") })
-    expect run_command("{each("thin wing.aero", "pack wing.txt")} out")
-      == refusal(3, "out: access is denied")
-    expect read_file_bytes("out") == "".bytes
-  })
-}
-
-const glider_text: Str = embed "../example/glider.txt"
-const glider = Typed { text: glider_text, name: "glider", packed_size: 4364 }
-
-test "a slip doesn't destroy the typed tables, or another original" with scenarios {
-  with_packed(glider, () => {
-    expect run_command("thin glider.aero glider.txt")
-      == refusal(2, "glider.txt: exists and isn't a thinned table file")
-    expect run_command("pack wing.txt glider.txt")
-      == refusal(2, "glider.txt: exists and isn't a table file")
-    expect read_file_bytes("glider.txt") == glider.text.bytes
-
-    expect run_command("thin glider.aero wing.aero")
-      == refusal(2, "wing.aero: exists and isn't a thinned table file")
-    expect run_command("unpack wing.aero").stdout == wing
-  })
-}
-
-test "the file isn't written to standard output" with scenarios {
-  with_packed(glider, () => {
-    // This machine has no such device until it's given one.
-    scenarios.write_file("/dev/stdout", "")
-    command = each("thin glider.aero /dev/stdout --fit 1024", "pack glider.txt /dev/stdout")
-    expect run_command(command)
-      == refusal(2, "the output is standard output, where the report goes")
-    expect read_file_bytes("/dev/stdout") == "".bytes
-  })
-}
-
-// Something that may be at the output already. A table file may be damaged, and cut short too.
-type Occupant =
-  | typed
-  | other(List<u8>)
-  | tables(is_thinned: Bool, damage: (Offset, u8)?, cut_at: Offset?)
-
-type Offset = Int where 0 <= it < 20
-
-fn Occupant.bytes(self, file: TableFile) -> List<u8> {
-  match self {
-    :typed => copy text_form.show(file).bytes
-    :other(bytes) => bytes
-    :tables(is_thinned, damage, cut_at) => {
-      var bytes = binary.encode(TableFile { ..file, is_thinned })
-      if damage is some((at, byte)) { bytes[at] = byte }
-      if cut_at is some(at) { bytes.truncate(at) }
-      bytes
-    }
-  }
-}
-
-test "a file is replaced just if it's empty, or its header is one that the command may replace" (
-  occupant: Occupant,
-  seed: u64,
-) with scenarios {
-  before = occupant.bytes(samples.random_file(seed))
-  thin_may = before.is_empty() or before.starts_with("AERO\u{1}\u{1}")
-  pack_may = thin_may or before.starts_with("AERO\u{1}\u{0}")
-  cases = [
-    ("thin wing.aero", thin_may, "a thinned table file"),
-    ("thin --fit 999 wing.aero", thin_may, "a thinned table file"),
-    ("pack wing.txt", pack_may, "a table file"),
-  ]
-
-  with_tool(
-    () => for at, (command, may_replace, kind) in cases {
-      scenarios.write_file("out", before)
-      run = run_command("{command} out")
-      if may_replace {
-        expect run == run_command("{command} new{at}") and run.exit_code == 0
-        expect read_file_bytes("out") == read_file_bytes("new{at}")
-      } else {
-        expect run == refusal(2, "out: exists and isn't {kind}")
-        expect read_file_bytes("out") == before
-      }
-    }
-  )
 }
 
 test "the example in README.md" with scenarios {
@@ -354,19 +230,6 @@ test "a pasted column is packed, and unpacks as rows" with scenarios {
   with_packed(Typed { text: pasted, packed_size: 131 }, () => {
     expect run_command("unpack in.aero") == CommandResult { stdout: expected }
   })
-}
-
-const curves = Typed {
-  text: """
-    axis alpha 0 2 4 6 8
-    axis speed 10 20 30
-    table lift over alpha within 0.10
-    0.00 0.40 0.75 1.00 1.01
-    table drag over speed within 0.004
-    0.030 0.020 0.021
-
-    """,
-  packed_size: 136,
 }
 
 test "spare room tightens the tolerances" with scenarios {
@@ -509,16 +372,6 @@ test "a table with any name can be held" with scenarios {
       expect printed.contains("tolerance 5\n")
     }
   )
-}
-
-test "a fitted file can't replace its input, or be fitted again" with scenarios {
-  with_packed(curves, () => {
-    expect run_command("thin in.aero ./in.aero --fit 130")
-      == refusal(2, "the output would overwrite the input")
-    expect run_command("thin in.aero once --fit 130").exit_code == 0
-    expect run_command("thin once twice --fit 130")
-      == refusal(1, "once: already thinned, so start from its original")
-  })
 }
 
 // A lift curve, and a straight line that has been rounded.
