@@ -1,6 +1,6 @@
 // These tests run thin with --fit, --up-to and --hold, on a simulated machine.
 import server/scenarios { CommandResult, read_file_bytes, run_command }
-import ./main { Typed, curves, glider, pack_text, refusal, with_packed, with_tool }
+import ./main { Typed, curves, glider, lift_and_side, pack_text, refusal, with_packed, with_tool }
 
 // Tightening, loosening and holding.
 
@@ -24,6 +24,26 @@ test "spare room tightens the tolerances" with scenarios {
   with_packed(curves, () => {
     expect run_command("thin in.aero out --fit 130") == CommandResult { stdout: expected }
     expect run_command("thin --up-to 900 --fit 130 in.aero out")
+      == CommandResult { stdout: expected }
+  })
+}
+
+test "with spare room, tables go back to sharing their axis" with scenarios {
+  expected = """
+    Wrote 206 bytes, down from 206.
+    Fits in 1000 bytes with 794 to spare, at 0% of the tolerances.
+
+    lift: 10 of 10 values kept, tolerance 0.00
+      alpha  10 of 10 kept  shared by 2 tables
+
+    side: 10 of 10 values kept, tolerance 1, tightened from 2
+      alpha  10 of 10 kept  shared by 2 tables
+
+    """
+
+  with_packed(lift_and_side, () => {
+    expect run_command("thin in.aero out.aero").exit_code == 0
+    expect run_command("thin in.aero out.aero --fit 1000 --worst 0")
       == CommandResult { stdout: expected }
   })
 }

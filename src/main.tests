@@ -35,6 +35,20 @@ pub const curves = Typed {
   packed_size: 136,
 }
 
+// An exact table, one that only flickers, and an axis that neither uses.
+pub const lift_and_side = Typed {
+  text: """
+    axis alpha 0 2 4 6 8! 10 12 14 16 18
+    axis height 0 50 100
+    table lift over alpha within 0
+    0.00 0.30 0.55 0.75 0.90 1.00 1.05 1.00 0.80 0.50
+    table side over alpha within 2
+    0 1 -2 2 0 1 0 -1 1 0
+
+    """,
+  packed_size: 206,
+}
+
 // Runs a test's commands on a machine that has wing.txt, and the same tables in wing.aero.
 pub fn with_tool(scene: fn()) {
   packed = binary.encode(text_form.parse(wing) catch e { panic("{e}") })
@@ -137,6 +151,46 @@ test "thin writes the smaller file, and reports on it" with scenarios {
     expect run_command("thin wing.aero out --worst 1").stdout.ends_with("100%\n")
     expect run_command("thin wing.aero out --worst 0").stdout.ends_with("its own axis\n")
     expect run_command("thin wing.aero out --worst -1").exit_code == 2
+  })
+}
+
+test "a table's new list is numbered, and comes after an unused axis" with scenarios {
+  expected_report = """
+    Wrote 202 bytes, down from 206.
+
+    lift: 10 of 10 values kept, tolerance 0.00
+      alpha  10 of 10 kept  its own axis
+      No errors: every original value is met exactly.
+
+    side: 3 of 10 values kept, tolerance 2
+      alpha/2  3 of 10 kept  its own axis
+      Worst errors:
+        alpha  original    new   error  of tolerance
+            4        -2  0.000  +2.000          100%
+            6         2  0.000  -2.000          100%
+            2         1  0.000  -1.000           50%
+
+    """
+
+  expected_file = """
+    thinned
+    axis alpha 0 2 4 6 8! 10 12 14 16 18
+    axis height 0 50 100
+    axis alpha/2 0 8! 18
+
+    table lift over alpha within 0.00
+      0.00 0.30 0.55 0.75 0.90 1.00 1.05 1.00 0.80 0.50
+
+    table side over alpha/2 within 2
+      0 0 0
+
+    """
+
+  with_packed(lift_and_side, () => {
+    expect run_command("thin in.aero out.aero") == CommandResult { stdout: expected_report }
+    expect run_command("unpack out.aero") == CommandResult { stdout: expected_file }
+    expect run_command("thin out.aero twice.aero")
+      == refusal(1, "out.aero: already thinned, so start from its original")
   })
 }
 

@@ -1,7 +1,7 @@
 // These tests save through the whole program, on a simulated machine.
 import file_details
 import server/scenarios { check_all_or_nothing, check_concurrent, read_file_bytes, run_command }
-import ./main { curves, glider, refusal, wing, with_packed, with_tool }
+import ./main { curves, glider, lift_and_side, refusal, wing, with_packed, with_tool }
 import ./samples
 import ./tables { TableFile }
 import ./text_form
@@ -44,6 +44,18 @@ test "a slip doesn't destroy the typed tables, or another original" with scenari
     expect run_command("thin glider.aero wing.aero")
       == refusal(2, "wing.aero: exists and isn't a thinned table file")
     expect run_command("unpack wing.aero").stdout == wing
+  })
+}
+
+test "a file that doesn't fit is reported before an output that's refused" with scenarios {
+  log = "Run 12: the tunnel was cold.\n"
+  with_packed(lift_and_side, () => {
+    scenarios.write_file("log.txt", log)
+    expect run_command("thin in.aero log.txt --fit 201 --up-to 10000")
+      == refusal(4, "in.aero: needs 202 bytes even at 10000%")
+    expect run_command("pack in.txt log.txt")
+      == refusal(2, "log.txt: exists and isn't a table file")
+    expect read_file_bytes("log.txt") == log.bytes
   })
 }
 

@@ -166,6 +166,12 @@ test "a wrong row is reported after a bad number or heading, and before a wrong 
   expect problem("{start} w within 1") == "line 3: table t needs 4 values, but has 0"
 }
 
+test "two lists of one name in a heading are reported before a wrong row" {
+  axes = "axis speed 10 20\naxis speed/2 10 15 20\n"
+  expect problem("{axes}table lift over speed speed/2 within 1\n1 2\n3 4 5 6\n")
+    == "line 3: table lift has two axes with the same name"
+}
+
 // Splits a table's values into lines: as rows, as a column or at another width, with a few slips.
 fn draw_lines(edit rng: Rng, values: [i32], row_size: Int) -> List<List<i32>> {
   widths = [1, row_size, row_size, 2 * row_size, rng.between(1, values.size)]
