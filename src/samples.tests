@@ -60,15 +60,24 @@ fn random_table(edit rng: Rng, name: Name, axes: [Axis]) -> Table {
   Table { name, places, tolerance: [u32(0), 1, 2, 5, 12, 40][rng.below(6)], axes: used, values }
 }
 
-// The kinds of file that `random_file` is too small to make.
+// The kinds of file that every rule of thinning is tried on.
 pub type Shape =
+  | small        // What `random_file` makes, which is too small to be any of the others.
   | long_axis    // One step of the search can reach more lines than it goes on from.
   | many_tables  // An axis has more lists than a table tries to merge with.
   | namesakes    // Axes have the same name, and often the same values.
 
+// Makes the files that a test tries for one seed. A test of every shape is slow, so it gets only a
+// few hundred seeds. Small files are cheap enough to try thousands, so they come 20 at a time.
+pub fn shaped_files(seed: u64, shape: Shape) -> List<TableFile> {
+  count = if shape is :small { 20 } else { 1 }
+  List.filled_by(count, i => shaped_file(seed *% u64(count) +% u64(i), shape))
+}
+
 pub fn shaped_file(seed: u64, shape: Shape) -> TableFile {
   var rng = random.new(seed)
   match shape {
+    :small => random_file(seed)
     :long_axis => long_axis_file(edit rng)
     :many_tables => many_tables_file(edit rng)
     :namesakes => namesakes_file(edit rng)

@@ -65,11 +65,7 @@ test "a line goes from one list of an axis, though the others stay as they are" 
 }
 
 test "a thinned file keeps every promise, by the plain version" (seed: u64) {
-  expect_promises(samples.random_file(seed))
-}
-
-test "so does one with a long axis, many tables or axes of one name" (seed: u64, shape: Shape) {
-  expect_promises(samples.shaped_file(seed, shape))
+  for original in samples.shaped_files(seed, each(Shape.all)) { expect_promises(original) }
 }
 
 fn expect_promises(original: TableFile) {
@@ -189,20 +185,14 @@ test "an own axis keeps the essential values too" {
 }
 
 test "own axes never do worse than shared ones" (seed: u64) {
-  expect_own_axes_pay(samples.random_file(seed))
-}
-
-test "nor do they in a file of another shape" (seed: u64, shape: Shape) {
-  expect_own_axes_pay(samples.shaped_file(seed, shape))
-}
-
-fn expect_own_axes_pay(original: TableFile) {
-  job = Job.new(original)
-  thinned = thin(original)
-  for order in Order.all {
-    shared_size = binary.encode(job.apply(job.first_plan(order, :shared_only))).size
-    expect binary.encode(thinned).size <= shared_size
-    if thinned.axes.size > original.axes.size { expect binary.encode(thinned).size < shared_size }
+  for original in samples.shaped_files(seed, each(Shape.all)) {
+    job = Job.new(original)
+    thinned = thin(original)
+    for order in Order.all {
+      shared_size = binary.encode(job.apply(job.first_plan(order, :shared_only))).size
+      expect binary.encode(thinned).size <= shared_size
+      if thinned.axes.size > original.axes.size { expect binary.encode(thinned).size < shared_size }
+    }
   }
 }
 
@@ -242,24 +232,18 @@ fn moved(original: TableFile, thinned: TableFile, from: Size, to: Size) -> Table
 }
 
 test "no list is stored that another one could replace for free" (seed: u64) {
-  expect_no_spare_list(samples.random_file(seed))
-}
-
-test "nor is one in a file of another shape" (seed: u64, shape: Shape) {
-  expect_no_spare_list(samples.shaped_file(seed, shape))
-}
-
-fn expect_no_spare_list(original: TableFile) {
-  thinned = thin(original)
-  began_on = sources(original, thinned)
-  for from in 0..thinned.axes.size {
-    for to in 0..thinned.axes.size {
-      if to == from or began_on[from].is_empty() or began_on[to] != began_on[from] { continue }
-      file = moved(original, thinned, from, to)
-      movers =
-        List.filled_by(file.tables.size, at => at).filter(at => thinned.tables[at].axes.has(from))
-      expect binary.encode(file).size > binary.encode(thinned).size
-        or movers.any(at => not plain.is_close(original, file, at))
+  for original in samples.shaped_files(seed, each(Shape.all)) {
+    thinned = thin(original)
+    began_on = sources(original, thinned)
+    for from in 0..thinned.axes.size {
+      for to in 0..thinned.axes.size {
+        if to == from or began_on[from].is_empty() or began_on[to] != began_on[from] { continue }
+        file = moved(original, thinned, from, to)
+        movers =
+          List.filled_by(file.tables.size, at => at).filter(at => thinned.tables[at].axes.has(from))
+        expect binary.encode(file).size > binary.encode(thinned).size
+          or movers.any(at => not plain.is_close(original, file, at))
+      }
     }
   }
 }
