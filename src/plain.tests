@@ -60,6 +60,15 @@ pub fn cut_down(original: TableFile, at: Int, take axes: List<Axis>) -> TableFil
   TableFile { axes, tables: [kept] }
 }
 
+// Returns a table's axes with only their ends and their essential values.
+pub fn bare_axes(file: TableFile, table: Table) -> List<Axis> {
+  table.axes.map(at => {
+    ticks = file.axes[at].ticks
+    kept = ticks.filter(tick => tick.is_essential or tick == ticks.first() or tick == ticks.last())
+    Axis { ..file.axes[at], ticks: kept }
+  })
+}
+
 // Whether a table would be within its tolerance if it kept only these axes' lines.
 pub fn is_close_on(original: TableFile, at: Int, axes: List<Axis>) -> Bool {
   alone = TableFile { axes: original.axes, tables: [original.tables[at]] }

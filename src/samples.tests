@@ -1,5 +1,6 @@
 // Table files for tests.
 import random { Rng }
+import ./plain
 import ./tables { Axis, Name, Table, TableFile, Tick }
 
 pub fn axis(name: Name, values: [i32], essential: [i32] = []) -> Axis {
@@ -195,6 +196,46 @@ fn bent_line(edit rng: Rng, count: Size) -> List<Int> {
   }
 
   heights
+}
+
+// Makes a file whose tables stray as far as they may from what their bare axes give, and sometimes
+// further. Some spans don't divide the search's fine steps, so that it has to round.
+pub fn flickering_file(seed: u64) -> TableFile {
+  var rng = random.new(seed)
+  names: List<Name> = ["x", "y", "a_name_that_makes_its_lists_dear"]
+  axes = names.map(name => {
+    span = [4, 6, 17, 34, 38][rng.below(5)]
+    inner = rng.sample(List.filled_by(span - 1, i => i32(i + 1)), rng.between(0, 3))
+    middle: List<i32> = if rng.chance(0.5) { [i32(span / 2)] } else { [] }
+    values = Set.of([i32(0), i32(span)] + inner + middle).keys().sorted()
+    axis(name, values, essential: inner.filter(_ => rng.chance(0.1)))
+  })
+
+  TableFile {
+    axes,
+    tables: List.filled_by(rng.between(1, 6), i => flickering_table(edit rng, "t{i}", axes)),
+  }
+}
+
+fn flickering_table(edit rng: Rng, name: Name, axes: List<Axis>) -> Table {
+  used = rng.sample([Size(0), 1, 2], [1, 2, 2, 2, 3][rng.below(5)])
+  (height, slips) = (rng.below(2), [0.0, 0.0, 0.05, 0.5][rng.below(4)])
+  values = grid_points(axes, used).map(_ => i32(rng.between(-height, height)))
+  var table = Table { name, places: 0, tolerance: u32(rng.between(1, 2)), axes: used, values }
+
+  file = TableFile { axes, tables: [table] }
+  bare = plain.cut_down(file, 0, plain.bare_axes(file, table))
+  corners = plain.points(bare, bare.tables[0])
+  for index, point in plain.points(file, file.tables[0]) {
+    if corners.has(point) { continue }
+    (sum, divisor) = plain.value_at(bare, bare.tables[0], point)
+    reach = Int(table.tolerance) + if rng.chance(slips) { 1 } else { 0 }
+    (rounding, stray) = if rng.chance(0.5) { (Round.floor, reach) } else { (Round.ceiling, -reach) }
+    rounded = sum.div_rounded(divisor, rounding)?.to_int() else panic("it's a small number")
+    table.values[index] = i32(rounded + stray)
+  }
+
+  table
 }
 
 fn spaced_axis(edit rng: Rng, name: Name, count: Size) -> Axis {

@@ -1,6 +1,4 @@
-fn axis(name: Name, values: [i32]) -> Axis {
-  Axis { name, places: 0, ticks: values.map(value => Tick { value }) }
-}
+import ./samples { axis }
 
 fn zeros(name: Name, axes: List<Size>, count: Size) -> Table {
   Table { name, places: 0, tolerance: 0, axes, values: List.filled(count, i32(0)) }

@@ -3,12 +3,16 @@ import ./plain
 import ./samples { Shape }
 import ./text_form
 
-// Returns the axes and the tables' headings of the thinned file.
-fn outline(text: Str) -> Text {
-  original = text_form.parse(text)
+// Thins a file, and fails if the result breaks a promise.
+pub fn thin_and_audit(original: TableFile) -> TableFile {
   thinned = thin(original)
   _ = audit.check(original, thinned)
-  shown = text_form.show(thinned)
+  thinned
+}
+
+// Returns the axes and the tables' headings of the thinned file.
+fn outline(text: Str) -> Text {
+  shown = text_form.show(thin_and_audit(text_form.parse(text)))
   shown.lines().filter(line => line.starts_with("axis") or line.starts_with("table")).join("; ")
 }
 
@@ -261,7 +265,7 @@ test "a flat table that flickers keeps only its corners" {
 }
 
 test "trying bare axes keeps every promise, and never makes a file larger" (seed: u64) {
-  original = bare.flickering_file(seed)
+  original = samples.flickering_file(seed)
   expect_promises(original)
   job = Job.new(original)
   expect binary.encode(thin(original)).size <= binary.encode(job.apply(job.best_attempt())).size
