@@ -56,17 +56,17 @@ fn kept_counts(text: Str) -> List<Size> {
   thin.thin_and_audit(text_form.parse(text)).tables.map(table => table.values.size)
 }
 
-test "an error that's exactly the tolerance is allowed, though the search has to round" {
+test "bare axes allow an error of exactly the tolerance, though the search has to round" {
   // The center is the middle of 1/17 and -1/17.
   text = "axis x 0 1 17\naxis y 0 1 2\ntable t over x y within 1\n0 1 0\n1 -1 0\n1 1 -1"
   expect kept_counts(text) == [4]
 }
 
-test "one that's a hair over it isn't" {
+test "bare axes aren't enough if an error is a hair over the tolerance" {
   expect kept_counts("axis x 0 1999999999 2000000000\ntable t over x within 1\n0 2 1") == [3]
 }
 
-test "tables move together if none would pay for the new lists alone" {
+test "tables move to bare axes together if none would pay for the new lists alone" {
   (x, y) = ("x".repeat(20), "y".repeat(20))
   axes = "axis {x} 0 1 2 3\naxis {y} 0 1 2 3\n"
   values = "over {x} {y} within 1\n0 -1 1 0\n-1 1 -1 1\n1 -1 1 -1\n0 1 -1 0\n"

@@ -17,7 +17,7 @@ test "only the ends, the bends and the essential lines stay" {
   expect lines_for(samples.axis("x", [5]), [9], 0) == [0]
 }
 
-test "it skips several lines at once where no single one could go" {
+test "several lines are skipped at once where no single one could go" {
   expect lines_for(samples.axis("x", [0, 1, 2, 3, 4, 5]), [0, 2, -2, 2, -2, 0], 2) == [0, 5]
 }
 
@@ -50,7 +50,7 @@ fn plainly_suits(axis: Axis, values: [i32], tolerance: Int, lines: Lines) -> Boo
   true
 }
 
-test "on a short axis it finds the fewest lines of any choice" (seed: u64) {
+test "on a short axis the chosen lines are the fewest of any choice" (seed: u64) {
   file = samples.random_file(seed)
   table = file.tables[0]
   axis = file.axes[table.axes[table.axes.size - 1]]
@@ -71,13 +71,13 @@ test "on a short axis it finds the fewest lines of any choice" (seed: u64) {
   expect found.size == fewest and plainly_suits(axis, values, table.tolerance, found)
 }
 
-test "of more lines than the beam holds, it goes on from the furthest" {
+test "of more lines than the beam holds, the search goes on from the furthest" {
   // The first step can end on any of 60 lines, but only the bend leads straight to the end.
   axis = samples.axis("x", List.filled_by(100, i => i32(i)))
   expect lines_for(axis, List.filled_by(100, i => i32(max(i - 60, 0))), 0) == [0, 60, 99]
 }
 
-test "on any axis its lines suit, and within the beam they're the fewest" (seed: u64) {
+test "on any axis the chosen lines suit, and within the beam they're the fewest" (seed: u64) {
   for line_count in [beam_width + 1, 4 * beam_width] {
     file = samples.curves_file(seed, line_count, 2)
     axis = file.axes[0]

@@ -7,7 +7,7 @@ fn goal(room: Size, up_to: Ceiling) -> Goal {
 // Sizes that fall by a byte at each level, down to 1.
 fn falling(level: Level) -> Int { 10_001 - level }
 
-test "where sizes only fall, it finds the lowest level that fits, and tries none twice" {
+test "where sizes only fall, the lowest level that fits is found, and none is tried twice" {
   up_to = each(100, 101, 150, 9999, 10_000)
   for lowest in 0..=10_000 {
     var tried = List<Int>()
@@ -25,7 +25,7 @@ test "where sizes only fall, it finds the lowest level that fits, and tries none
   }
 }
 
-test "if the highest level doesn't fit, it gives that level's size" {
+test "if the highest level doesn't fit, the refusal gives that level's size" {
   expect goal(0, each(100, 150, 10_000)).search(falling) fails :even_at_highest(1)
 }
 
@@ -45,7 +45,10 @@ test "a level that alone fits is found just if it's at most 50 below level 100 o
   }
 }
 
-test "the rules hold where sizes rise and fall at random" (seed: u64, up_to: Ceiling) {
+test "the rules for choosing a level hold where sizes rise and fall at random" (
+  seed: u64,
+  up_to: Ceiling,
+) {
   var rng = random.new(seed)
   var sizes = List.filled_by(10_001, _ => rng.between(1, 200))
   if rng.chance(0.5) { sizes[10_000] = 1 }  // Otherwise there'd seldom be a level to suggest.

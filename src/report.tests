@@ -58,7 +58,10 @@ test "the printed points and errors are the plain version's worst" (seed: u64) {
   expect_plain_rows(original, original)
 }
 
-test "so they are at any level" (seed: u64, level: Level) {
+test "at any level, the printed points and errors are the plain version's worst" (
+  seed: u64,
+  level: Level,
+) {
   original = samples.random_file(seed)
   expect_plain_rows(original, levels.apply(original, level, ["t1"]))
 }

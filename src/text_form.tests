@@ -18,6 +18,8 @@ fn problem(text: Str) -> Text {
   "none"
 }
 
+// Reading and showing.
+
 test "each axis and table gets the most places that its numbers have" {
   speed = Axis { ..samples.axis("speed", [100, 125, 200], essential: [125]), places: 1 }
   values: List<i32> = [200, 615, 220, 640, -1000, 2000]
@@ -27,14 +29,33 @@ test "each axis and table gets the most places that its numbers have" {
   expect parse("\u{feff}" + example.replace("\n", "\r\n")) == expected
 }
 
-test "a comment ends with its line, even if that's a lone carriage return" {
-  expect parse(example.replace("\n", "\r")) == parse(example)
-}
-
 test "large numbers may be written with exponents" {
   expect parse("axis re 1.0000e+05 3.0000e+05\ntable p over re within 1e1\n1.013250e+05 9.9E4")
     == parse("axis re 100000 300000\ntable p over re within 10\n101325.0 99000")
 }
+
+test "what's shown reads back the same" (seed: u64, is_thinned: Bool) {
+  file = TableFile { ..samples.random_file(seed), is_thinned }
+  expect parse(show(file)) == file
+}
+
+test "a comment ends with its line, even if that's a lone carriage return" {
+  expect parse(example.replace("\n", "\r")) == parse(example)
+}
+
+test "comments and line endings change no table, and no line's number" (seed: u64) {
+  file = samples.random_file(seed)
+  var rng = random.new(seed), text = ""
+  lines = show(file).lines().map(line => Text(line))
+  for line in lines {
+    text.add("{line}{[" ", "#", " # table 2"][rng.below(3)]}{["\n", "\r\n", "\r"][rng.below(3)]}")
+  }
+
+  expect parse(text) == file
+  expect problem("{text}axis") == "line {lines.size + 1}: expected a name"
+}
+
+// Axes' labels.
 
 test "axes with the same name are told apart by labels" {
   file = parse("axis v 1 2 3\naxis v/2 1 3\ntable t over v/2 within 0\n5 6")
@@ -80,42 +101,7 @@ test "axes are accepted just if unpack would print them as they were typed" (see
   }
 }
 
-test "what's shown reads back the same" (seed: u64, is_thinned: Bool) {
-  file = TableFile { ..samples.random_file(seed), is_thinned }
-  expect parse(show(file)) == file
-}
-
-test "comments and line endings change no table, and no line's number" (seed: u64) {
-  file = samples.random_file(seed)
-  var rng = random.new(seed), text = ""
-  lines = show(file).lines().map(line => Text(line))
-  for line in lines {
-    text.add("{line}{[" ", "#", " # table 2"][rng.below(3)]}{["\n", "\r\n", "\r"][rng.below(3)]}")
-  }
-
-  expect parse(text) == file
-  expect problem("{text}axis") == "line {lines.size + 1}: expected a name"
-}
-
-test "a mistake is named, with its line" {
-  expect problem("1 2") == "line 1: expected an axis or a table"
-  expect problem("thinned\n1") == "line 1: expected an axis or a table"
-  expect problem("axis") == "line 1: expected a name"
-  expect problem("axis /2 1") == "line 1: a name has 1 to 255 printable bytes, and no /"
-  expect problem("axis v") == "line 1: axis v has no values"
-  expect problem("axis v 1\naxis v 2") == "line 2: there's already an axis v"
-  expect problem("axis v 1\n1.0") == "line 2: 1.0 isn't above the value before it"
-  expect problem("axis v 0.5 300000000")
-    == "line 1: 300000000 doesn't fit in 32 bits with 1 decimal place"
-
-  start = "axis v 1 2\ntable t over"
-  expect problem("{start} v") == "line 2: expected: table NAME over AXIS... within TOLERANCE"
-  expect problem("{start} w within 1") == "line 2: there's no axis w above"
-  expect problem("{start} v within -0.1") == "line 2: a tolerance is from 0 to 429496729.5"
-  expect problem("{start} v within 1\n1 2 3") == "line 2: table t needs 2 values, but has 3"
-  expect problem("{start} v within 1\n1 2!")
-    == "line 3: 2! isn't a number of up to 9 decimal places that fits in 32 bits"
-}
+// Rows and columns.
 
 test "the first line that isn't one row is named" {
   lift = "axis speed 10 15 20\naxis flap 0 30\ntable lift over speed flap within 0.01\n"
@@ -149,27 +135,6 @@ test "a row's length is given in plain digits, and one is 1 value" {
   values = if count == 1 { "1 value" } else { "1000 values" }
   expect problem("axis v 1 2\naxis w 0\naxis w/2 {ticks}\ntable t over v w/2 within 0\n5 6")
     == "line 5: table t needs {values} on each line, one for each w/2, but has 2"
-}
-
-test "a wrong row is reported after a bad number or heading, and before a wrong count" {
-  start = "axis v 1 2\naxis w 1 2\ntable t over v"
-  expect problem("{start} w within 1\n1 2 3\nx")
-    == "line 5: x isn't a number of up to 9 decimal places that fits in 32 bits"
-  expect problem("{start} w within 1\n1 2 3\n3000000000")
-    == "line 5: 3000000000 doesn't fit in 32 bits with 0 decimal places"
-  expect problem("{start} v within 1\n1 2 3\n4")
-    == "line 3: table t has two axes with the same name"
-  expect problem("{start} w within 1\n1 2\n3")
-    == "line 5: table t needs 2 values on each line, one for each w, but has 1"
-  expect problem("{start} w within 1\n1 2") == "line 3: table t needs 4 values, but has 2"
-  expect problem("{start} w within 1\n1\n2\n3") == "line 3: table t needs 4 values, but has 3"
-  expect problem("{start} w within 1") == "line 3: table t needs 4 values, but has 0"
-}
-
-test "two lists of one name in a heading are reported before a wrong row" {
-  axes = "axis speed 10 20\naxis speed/2 10 15 20\n"
-  expect problem("{axes}table lift over speed speed/2 within 1\n1 2\n3 4 5 6\n")
-    == "line 3: table lift has two axes with the same name"
 }
 
 // Splits a table's values into lines: as rows, as a column or at another width, with a few slips.
@@ -231,6 +196,28 @@ test "rows are never read along an axis of another length" (seed: u64) {
   }
 }
 
+// The wording of mistakes, and their order.
+
+test "a mistake is named, with its line" {
+  expect problem("1 2") == "line 1: expected an axis or a table"
+  expect problem("thinned\n1") == "line 1: expected an axis or a table"
+  expect problem("axis") == "line 1: expected a name"
+  expect problem("axis /2 1") == "line 1: a name has 1 to 255 printable bytes, and no /"
+  expect problem("axis v") == "line 1: axis v has no values"
+  expect problem("axis v 1\naxis v 2") == "line 2: there's already an axis v"
+  expect problem("axis v 1\n1.0") == "line 2: 1.0 isn't above the value before it"
+  expect problem("axis v 0.5 300000000")
+    == "line 1: 300000000 doesn't fit in 32 bits with 1 decimal place"
+
+  start = "axis v 1 2\ntable t over"
+  expect problem("{start} v") == "line 2: expected: table NAME over AXIS... within TOLERANCE"
+  expect problem("{start} w within 1") == "line 2: there's no axis w above"
+  expect problem("{start} v within -0.1") == "line 2: a tolerance is from 0 to 429496729.5"
+  expect problem("{start} v within 1\n1 2 3") == "line 2: table t needs 2 values, but has 3"
+  expect problem("{start} v within 1\n1 2!")
+    == "line 3: 2! isn't a number of up to 9 decimal places that fits in 32 bits"
+}
+
 test "a stray ! is explained, and a doubled one is quoted" {
   expect problem("axis speed 10 15 ! 20\n")
     == "line 1: a ! goes straight after its value, with no space"
@@ -250,8 +237,29 @@ test "a bad word is quoted as it was written, wherever a number belongs" {
     == "line 3: {word} isn't a number of up to 9 decimal places that fits in 32 bits"
 }
 
-test "so is an essential value that's too large or too small" {
+test "an essential value that's too large or too small is quoted with its !" {
   expect problem("axis v 3000000000!")
     == "line 1: 3000000000! doesn't fit in 32 bits with 0 decimal places"
   expect problem("axis v 2 1!") == "line 1: 1! isn't above the value before it"
+}
+
+test "a wrong row is reported after a bad number or heading, and before a wrong count" {
+  start = "axis v 1 2\naxis w 1 2\ntable t over v"
+  expect problem("{start} w within 1\n1 2 3\nx")
+    == "line 5: x isn't a number of up to 9 decimal places that fits in 32 bits"
+  expect problem("{start} w within 1\n1 2 3\n3000000000")
+    == "line 5: 3000000000 doesn't fit in 32 bits with 0 decimal places"
+  expect problem("{start} v within 1\n1 2 3\n4")
+    == "line 3: table t has two axes with the same name"
+  expect problem("{start} w within 1\n1 2\n3")
+    == "line 5: table t needs 2 values on each line, one for each w, but has 1"
+  expect problem("{start} w within 1\n1 2") == "line 3: table t needs 4 values, but has 2"
+  expect problem("{start} w within 1\n1\n2\n3") == "line 3: table t needs 4 values, but has 3"
+  expect problem("{start} w within 1") == "line 3: table t needs 4 values, but has 0"
+}
+
+test "two lists of one name in a heading are reported before a wrong row" {
+  axes = "axis speed 10 20\naxis speed/2 10 15 20\n"
+  expect problem("{axes}table lift over speed speed/2 within 1\n1 2\n3 4 5 6\n")
+    == "line 3: table lift has two axes with the same name"
 }

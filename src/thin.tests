@@ -16,6 +16,8 @@ fn outline(text: Str) -> Text {
   shown.lines().filter(line => line.starts_with("axis") or line.starts_with("table")).join("; ")
 }
 
+// Which lines go.
+
 test "a flat table keeps only its ends and essential values" {
   expect outline("axis x 0 1 2! 3 4\naxis y 0 1 7\ntable t over x y within 0\n" + "5\n".repeat(15))
     == "axis x 0 2! 4; axis y 0 7; table t over x y within 0"
@@ -68,6 +70,8 @@ test "a line goes from one list of an axis, though the others stay as they are" 
   expect outline(text).starts_with("axis x 29 30 49; axis y 6 36 47; axis x/2 29 49; table")
 }
 
+// The promises that every thinned file keeps.
+
 test "a thinned file keeps every promise, by the plain version" (seed: u64) {
   for original in samples.shaped_files(seed, each(Shape.all)) { expect_promises(original) }
 }
@@ -105,6 +109,8 @@ fn sources(original: TableFile, thinned: TableFile) -> List<List<Size>> {
 
   found
 }
+
+// Which tables share a list.
 
 test "tables that began on different axes never share a list, even if those are alike" {
   text =
