@@ -1,10 +1,7 @@
 // These tests are about tables that need only their bare axes: the ends and the essential values.
-import ./binary
 import ./plain
 import ./samples
-import ./tables { Axis, Table, TableFile }
 import ./text_form
-import ./thin
 
 // Returns the size that a thinned file would have if the chosen tables kept only their bare axes.
 fn size_if_bare(original: TableFile, thinned: TableFile, chosen: [Int]) -> Int {
@@ -33,16 +30,16 @@ fn size_if_bare(original: TableFile, thinned: TableFile, chosen: [Int]) -> Int {
 }
 
 fn expect_no_saving(original: TableFile) {
-  thinned = thin.thin_and_audit(original)
+  thinned = thin_and_audit(original)
   size = binary.encode(thinned).size
   expect size_if_bare(original, thinned, []) == size
 
-  able = List.filled_by(original.tables.size, at => at).filter(at => {
+  suited = List.filled_by(original.tables.size, at => at).filter(at => {
     plain.is_close_on(original, at, plain.bare_axes(original, original.tables[at]))
   })
 
-  for at in able { expect size_if_bare(original, thinned, [at]) >= size }
-  expect size_if_bare(original, thinned, able) >= size
+  for at in suited { expect size_if_bare(original, thinned, [at]) >= size }
+  expect size_if_bare(original, thinned, suited) >= size
 }
 
 test "no file would be smaller with bare axes for one table that they suit, or all" (seed: u64) {
@@ -51,9 +48,28 @@ test "no file would be smaller with bare axes for one table that they suit, or a
   expect_no_saving(samples.shaped_file(seed, :namesakes))
 }
 
+test "trying bare axes keeps every promise, and never makes a file larger" (seed: u64) {
+  original = samples.flickering_file(seed)
+  expect_promises(original)
+  job = Job.new(original)
+  expect binary.encode(thin(original)).size <= binary.encode(job.apply(job.best_attempt())).size
+}
+
+test "a flat table that flickers keeps only its corners" {
+  line = List.filled_by(50, i => "{i}").join(" ")
+  values = List.filled_by(50 * 50, i => {
+    (x, y) = (i / 50, i % 50)
+    if x % 49 == 0 and y % 49 == 0 { "0" } else if (x + y) % 2 == 0 { "1" } else { "-1" }
+  })
+
+  text = "axis x {line}\naxis y {line}\ntable t over x y within 1\n{values.join("\n")}"
+  expect outline(text) == "axis x 0 49; axis y 0 49; table t over x y within 1"
+  expect binary.encode(thin(text_form.parse(text))).size == 82
+}
+
 // Returns how many values each table keeps.
 fn kept_counts(text: Str) -> List<Size> {
-  thin.thin_and_audit(text_form.parse(text)).tables.map(table => table.values.size)
+  thin_and_audit(text_form.parse(text)).tables.map(table => table.values.size)
 }
 
 test "bare axes allow an error of exactly the tolerance, though the search has to round" {

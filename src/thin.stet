@@ -5,9 +5,12 @@
 // nothing. The best of several such attempts is then tidied, in the same way. Each choice is
 // measured against the original values, so errors never pile up.
 //
-// Last, tables move to their bare axes wherever those are enough and make the file smaller.
+// The last stage, in bare.stet, moves tables to their bare axes wherever those are enough and make
+// the file smaller.
+part bare
+
 import parallel
-import ./bare
+import ./audit
 import ./binary
 import ./lookup { Grid }
 import ./profiles { Lines, Profile, fine }
@@ -43,10 +46,9 @@ const attempts: List<(Order, Lists)> = [
 
 pub fn thin(file: TableFile) -> TableFile {
   job = Job.new(file)
-  var best = job.best_attempt()
-  able = job.suited_by_bare_axes(best)
-  while job.strip_each(edit best, able) or job.strip_all(edit best, able) { job.tidy(edit best) }
-  job.apply(best)
+  var plan = job.best_attempt()
+  job.try_bare_axes(edit plan)
+  job.apply(plan)
 }
 
 fn Job.new(file: TableFile) -> Job {
@@ -89,66 +91,6 @@ fn Job.first_plan(self, order: Order, lists: Lists) -> Plan {
 
 fn Job.tidy(self, edit plan: Plan) {
   while @round(edit plan, :first_to_last, :whole_tolerance, :tidied) {}
-}
-
-// Returns the tables that are within their tolerances on their bare axes.
-fn Job.suited_by_bare_axes(self, plan: Plan) -> List<Size> {
-  parallel.filter(List.filled_by(@grids.size, at => Size(at)), at => {
-    (grid, kept) = (@grids[at], @bare_lines(at))
-    if plan.kept[at] == kept { return true }
-    axes = List.filled_by(kept.size, d => with_lines(grid.axes[d], kept[d]))
-    bare.is_enough(grid, Grid { axes, values: kept_values(grid, kept) }, @file.tables[at].tolerance)
-  })
-}
-
-fn Job.bare_lines(self, table: Size) -> List<Lines> { @grids[table].axes.map(bare.lines) }
-
-// Moves each of these tables to its bare axes if that alone saves bytes, and returns whether any
-// did. Weighing the whole file for each would take too long with many tables.
-fn Job.strip_each(self, edit plan: Plan, able: [Size]) -> Bool {
-  var user_counts = Map<(Size, Lines), Int>(), is_better = false
-  for at, table in @file.tables {
-    for d, axis in table.axes { user_counts.increment((axis, plan.kept[at][d])) }
-  }
-
-  for at in able {
-    (axes, had, kept) = (@file.tables[at].axes, copy plan.kept[at], @bare_lines(at))
-    var saved = binary.value_bytes * (value_count(had) - value_count(kept))
-    for d, axis in axes {
-      if had[d] == kept[d] { continue }
-      name = @file.axes[axis].name
-      if user_counts.get((axis, had[d])) == 1 { saved += binary.axis_size(name, had[d].size) }
-      if (user_counts.get((axis, kept[d])) else 0) == 0 {
-        saved -= binary.axis_size(name, kept[d].size)
-      }
-    }
-
-    if saved <= 0 { continue }
-    for d, axis in axes {
-      user_counts.get_or_insert((axis, had[d]), 0) -= 1
-      user_counts.increment((axis, kept[d]))
-    }
-
-    plan.kept[at] = kept
-    is_better = true
-  }
-
-  is_better
-}
-
-// Moves all of these tables to their bare axes if that's better, and returns whether it was.
-fn Job.strip_all(self, edit plan: Plan, able: [Size]) -> Bool {
-  var stripped = copy plan
-  for at in able { stripped.kept[at] = @bare_lines(at) }
-  if stripped == plan or @cost(stripped) >= @cost(plan) { return false }
-  plan = stripped
-  true
-}
-
-fn value_count(kept: [Lines]) -> Int {
-  var count = 1
-  for lines in kept { count *= lines.size }
-  count
 }
 
 fn all_lines(axis: Axis) -> Lines { List.filled_by(axis.ticks.size, line => Size(line)) }

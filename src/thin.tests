@@ -1,10 +1,9 @@
-import ./audit
 import ./plain
 import ./samples { Shape }
 import ./text_form
 
 // Thins a file, and fails if the result breaks a promise.
-pub fn thin_and_audit(original: TableFile) -> TableFile {
+fn thin_and_audit(original: TableFile) -> TableFile {
   thinned = thin(original)
   _ = audit.check(original, thinned)
   thinned
@@ -256,23 +255,4 @@ test "no list is stored that another one could replace for free" (seed: u64) {
       }
     }
   }
-}
-
-test "a flat table that flickers keeps only its corners" {
-  line = List.filled_by(50, i => "{i}").join(" ")
-  values = List.filled_by(50 * 50, i => {
-    (x, y) = (i / 50, i % 50)
-    if x % 49 == 0 and y % 49 == 0 { "0" } else if (x + y) % 2 == 0 { "1" } else { "-1" }
-  })
-
-  text = "axis x {line}\naxis y {line}\ntable t over x y within 1\n{values.join("\n")}"
-  expect outline(text) == "axis x 0 49; axis y 0 49; table t over x y within 1"
-  expect binary.encode(thin(text_form.parse(text))).size == 82
-}
-
-test "trying bare axes keeps every promise, and never makes a file larger" (seed: u64) {
-  original = samples.flickering_file(seed)
-  expect_promises(original)
-  job = Job.new(original)
-  expect binary.encode(thin(original)).size <= binary.encode(job.apply(job.best_attempt())).size
 }
