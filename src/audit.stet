@@ -5,9 +5,9 @@ import ./layout
 import ./lookup { Fraction, Grid, cell_volume, coordinates, grid_of, weighted_sum }
 import ./tables { Axis, Table, TableFile }
 
-// Errors are counted in thousandths of a table's unit, and rounded away from zero.
+// Errors are counted in thousandths of a table's step, and rounded away from zero.
 pub const extra_places = 3
-pub const steps_per_unit = 1000
+pub const thousandths_per_step = 1000
 
 pub type Broken =
   | table_count
@@ -59,7 +59,7 @@ fn check_table(original: TableFile, thinned: TableFile, at: Size) -> List<Int> f
   if not check_kept_values(before, after) { fail :kept_value(at) }
 
   errors = parallel.filled_by(before.values.size, index => error_at(before, after, index))
-  limit = Int(table.tolerance) * steps_per_unit
+  limit = Int(table.tolerance) * thousandths_per_step
   prove every index in 0..errors.size {
     (errors[index].abs() <= limit) == is_within(before, after, index, table.tolerance)
   } by {
@@ -163,15 +163,22 @@ pub fn exact_error(before: Grid, after: Grid, index: Size) -> Fraction {
   Fraction { sum: sum.sub(divisor.mul_int(before.values[index])), divisor }
 }
 
-// Returns the same error as a whole number of steps.
+// Returns the same error in whole thousandths of a step.
 pub fn error_at(before: Grid, after: Grid, index: Size) -> Int {
   require index < before.values.size
   claim is_error_at(before, after, index, result)
 
   exact = exact_error(before, after, index)
-  error = exact.sum.mul_int(steps_per_unit).div_rounded(exact.divisor, :up)
+  error = exact.sum.mul_int(thousandths_per_step).div_rounded(exact.divisor, :up)
     else panic("a cell's volume is above zero")
   error.to_int() else panic("an interpolated value is between two 32-bit values")
+}
+
+// Whether that error is within a tolerance that's given in steps.
+pub fn is_within_at(before: Grid, after: Grid, index: Size, tolerance: u32) -> Bool {
+  require index < before.values.size
+
+  error_at(before, after, index).abs() <= Int(tolerance) * thousandths_per_step
 }
 
 pub spec fn keeps_promises(original: TableFile, thinned: TableFile) -> Bool {
@@ -292,10 +299,10 @@ pub spec fn are_errors_of(before: Grid, after: Grid, errors: [Int]) -> Bool {
     and every index in 0..errors.size { is_error_at(before, after, index, errors[index]) }
 }
 
-// `error` is the exact error, rounded away from zero to a whole step.
+// `error` is the exact error, rounded away from zero to a whole thousandth of a step.
 pub spec fn is_error_at(before: Grid, after: Grid, index: Int, error: Int) -> Bool {
   volume = volume_at(before, after, index)
-  exact = excess(before, after, index) * steps_per_unit
+  exact = excess(before, after, index) * thousandths_per_step
   volume > 0
     and if exact < 0 {
       error * volume <= exact < (error + 1) * volume
@@ -304,7 +311,8 @@ pub spec fn is_error_at(before: Grid, after: Grid, index: Int, error: Int) -> Bo
     }
 }
 
-// A tolerance is a whole number of steps, so a rounded error is within it just if the exact one is.
+// A tolerance is a whole number of thousandths, so a rounded error is within it just if the exact
+// one is.
 proof fn rounding_keeps_the_verdict(
   before: Grid,
   after: Grid,
@@ -313,5 +321,6 @@ proof fn rounding_keeps_the_verdict(
   tolerance: u32,
 ) {
   require 0 <= index < before.values.size, is_error_at(before, after, index, error)
-  claim (error.abs() <= tolerance * steps_per_unit) == is_within(before, after, index, tolerance)
+  claim (error.abs() <= tolerance * thousandths_per_step)
+    == is_within(before, after, index, tolerance)
 }

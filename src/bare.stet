@@ -34,16 +34,10 @@ fn Job.tables_suited_by_bare_axes(self, plan: Plan) -> List<Size> {
 fn is_enough(grid: Grid, kept: [Lines], tolerance: u32) -> Bool {
   axes = List.filled_by(kept.size, d => with_lines(grid.axes[d], kept[d]))
   thinned = Grid { axes, values: kept_values(grid, kept) }
-  limit = Int(tolerance) * fine
   for index, sample in profiles.interpolate(grid, kept) {
-    (least, most) = (sample.low - sample.original, sample.high - sample.original)
-    if least > limit or most < -limit { return false }
-    if least >= -limit and most <= limit { continue }
-
     // Exact arithmetic is slow, so it only decides where rounding has left a doubt.
-    if audit.error_at(grid, thinned, index).abs() > Int(tolerance) * audit.steps_per_unit {
-      return false
-    }
+    is_within = sample.is_within(tolerance) else audit.is_within_at(grid, thinned, index, tolerance)
+    if not is_within { return false }
   }
 
   true

@@ -1,11 +1,11 @@
 // Chooses which lines of one axis to keep, for one table or for several that share the list.
 //
-// It's a shortest path from the first line to the last. A step may skip any lines that aren't
+// It's a shortest path from the first line to the last. A jump may skip any lines that aren't
 // essential, if a straight line across them stays within the limit at every sample.
 import ./profiles { Lines, Profile }
 import ./tables { Axis }
 
-// Of the lines that take the same number of steps to reach, the search goes on from only this many,
+// Of the lines that take the same number of jumps to reach, the search goes on from only this many,
 // the furthest. That keeps it linear on a long axis, and loses nothing on a short one.
 const beam_width = 32
 
@@ -18,7 +18,7 @@ pub fn fewest_lines(axis: Axis, profiles: [Profile], users: [Size]) -> Lines? {
     if frontier.is_empty() { return none }
     var reached = List<Size>()
     for start in reverse frontier.last_items(beam_width) {
-      for end in steps_from(axis, profiles, users, start, last) {
+      for end in jumps_from(axis, profiles, users, start, last) {
         if came_from[end] is not none { continue }
         came_from[end] = start
         reached.push(end)
@@ -38,7 +38,7 @@ pub fn fewest_lines(axis: Axis, profiles: [Profile], users: [Size]) -> Lines? {
 // Whether these lines keep one table within its limit.
 pub fn suits(axis: Axis, profiles: [Profile], user: Size, lines: Lines) -> Bool {
   every gap in 1..lines.size {
-    steps_from(axis, profiles, [user], lines[gap - 1], lines[gap]).last() == lines[gap]
+    jumps_from(axis, profiles, [user], lines[gap - 1], lines[gap]).last() == lines[gap]
   }
 }
 
@@ -50,8 +50,8 @@ fn Slope.is_below(self, other: Slope) -> Bool { i128(@rise) * other.run < i128(o
 // The slopes from a starting sample that pass close enough to all the samples after it so far.
 type Cone { lowest: Slope = Slope { rise: -1, run: 0 }, highest: Slope = Slope { rise: 1, run: 0 } }
 
-// Returns the lines up to `last` that one step from `start` can reach, in order.
-fn steps_from(axis: Axis, profiles: [Profile], users: [Size], start: Size, last: Size) -> Lines {
+// Returns the lines up to `last` that one jump from `start` can reach, in order.
+fn jumps_from(axis: Axis, profiles: [Profile], users: [Size], start: Size, last: Size) -> Lines {
   var ends = Lines(), cones = users.map(user => List.filled(profiles[user].width, Cone {}))
   for end in start + 1..=last {
     run = axis.distance(start, end)
@@ -71,7 +71,7 @@ fn steps_from(axis: Axis, profiles: [Profile], users: [Size], start: Size, last:
   ends
 }
 
-// Whether a step can end on a line, can only cross it, or can't even do that.
+// Whether a jump can end on a line, can only cross it, or can't even do that.
 type Crossing = lands | passes | blocked
 
 // Narrows each sample's cone to pass the line `end`, which is `run` away from `start`.

@@ -1,10 +1,10 @@
 import ./lookup { Grid }
 import ./plain
-import ./profiles { fine }
+import ./profiles { grains_per_step }
 import ./samples
 
 fn profile_of(axis: Axis, values: List<i32>, tolerance: Int) -> Profile {
-  Profile.new(Grid { axes: [axis], values }, [[]], 0, tolerance * fine)
+  Profile.new(Grid { axes: [axis], values }, [[]], 0, tolerance * grains_per_step)
 }
 
 fn lines_for(axis: Axis, values: List<i32>, tolerance: Int) -> Lines? {
@@ -31,7 +31,7 @@ test "a list that's shared has the bends of every table" {
 test "a line can't be kept if the other axes have lost too much of it" {
   axes = [samples.axis("x", [0, 1, 2]), samples.axis("y", [0, 1, 2])]
   grid = Grid { axes, values: [0, 0, 0, 0, 9, 0, 0, 0, 0] }
-  expect fewest_lines(axes[0], [Profile.new(grid, [[], [0, 2]], 0, fine)], [0]) is none
+  expect fewest_lines(axes[0], [Profile.new(grid, [[], [0, 2]], 0, grains_per_step)], [0]) is none
 }
 
 fn plainly_suits(axis: Axis, values: [i32], tolerance: Int, lines: Lines) -> Bool {
@@ -72,7 +72,7 @@ test "on a short axis the chosen lines are the fewest of any choice" (seed: u64)
 }
 
 test "of more lines than the beam holds, the search goes on from the furthest" {
-  // The first step can end on any of 60 lines, but only the bend leads straight to the end.
+  // The first jump can end on any of 60 lines, but only the bend leads straight to the end.
   axis = samples.axis("x", List.filled_by(100, i => i32(i)))
   expect lines_for(axis, List.filled_by(100, i => i32(max(i - 60, 0))), 0) == [0, 60, 99]
 }
@@ -85,7 +85,7 @@ test "on any axis the chosen lines suit, and within the beam they're the fewest"
     found = fewest_lines(axis, both, [0, 1]) else panic("keeping every line suits")
     expect found.first() == 0 and found.last() == line_count - 1
     for gap in 1..found.size {
-      expect found[gap - 1] < found[gap] and plain.can_step(file, found[gap - 1], found[gap])
+      expect found[gap - 1] < found[gap] and plain.can_jump(file, found[gap - 1], found[gap])
     }
 
     if line_count <= beam_width + 1 { expect found.size == plain.fewest_shared_lines(file) }

@@ -20,17 +20,17 @@ pub fn parse(word: Str) -> Number? {
   Number { billionths, places }
 }
 
-// Returns the number as a count of units of this decimal place.
-pub fn Number.units(self, places: Places) -> Int {
+// Returns the number as a count of steps of this decimal place.
+pub fn Number.steps(self, places: Places) -> Int {
   require places >= @places
 
   @billionths / 10.pow(tables.max_places - places)
 }
 
-// Writes a count of units with all of its decimal places.
-pub fn show(units: Int, places: Int) -> Text {
-  if places == 0 { return "{units}" }
+// Writes a count of steps with all of its decimal places.
+pub fn show(steps: Int, places: Int) -> Text {
+  if places == 0 { return "{steps}" }
   one = 10.pow(places)
-  sign = if units < 0 { "-" } else { "" }
-  "{sign}{units.abs() / one}.{(units.abs() % one).zero_pad(places)}"
+  sign = if steps < 0 { "-" } else { "" }
+  "{sign}{steps.abs() / one}.{(steps.abs() % one).zero_pad(places)}"
 }

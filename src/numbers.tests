@@ -1,6 +1,6 @@
 fn parsed(word: Str) -> (Int, Int)? {
   number = try parse(word)
-  (number.units(number.places), Int(number.places))
+  (number.steps(number.places), Int(number.places))
 }
 
 test "a number keeps the places that it's written with" {
@@ -12,26 +12,26 @@ test "a number keeps the places that it's written with" {
   expect show(-5, 2) == "-0.05"
 }
 
-test "a number that's shown reads back" (units: i32, places: Places) {
-  expect parsed(show(units, places)) == (Int(units), Int(places))
+test "a number that's shown reads back" (steps: i32, places: Places) {
+  expect parsed(show(steps, places)) == (Int(steps), Int(places))
 }
 
 test "an exponent that moves the point back changes nothing" (
-  units: i32,
+  steps: i32,
   places: Places,
   shift: Places,
 ) {
   for marker in ["e", "E+", "e+0"] {
-    expect parsed("{show(units, places + shift)}{marker}{shift}") == (Int(units), Int(places))
+    expect parsed("{show(steps, places + shift)}{marker}{shift}") == (Int(steps), Int(places))
   }
 }
 
 test "a negative exponent never adds more places than it moves the point" (
-  units: i32,
+  steps: i32,
   places: Places,
   shift: Places,
 ) {
   if shift > places { return }
-  number = parse("{show(units, places - shift)}e-{shift}") else panic("it's a number")
-  expect number.places <= places and number.units(places) == units
+  number = parse("{show(steps, places - shift)}e-{shift}") else panic("it's a number")
+  expect number.places <= places and number.steps(places) == steps
 }

@@ -76,19 +76,21 @@ pub fn is_close_on(original: TableFile, at: Int, axes: List<Axis>) -> Bool {
 }
 
 // Returns the fewest lines of a file's first axis that suit all of its tables, which have no other
-// axis. It tries every step from every line.
+// axis. It tries every jump from every line.
 pub fn fewest_shared_lines(file: TableFile) -> Int {
   var fewest: List<Int> = [1]
   for last in 1..file.axes[0].ticks.size {
-    starts = List.filled_by(last, first => first).filter(first => can_step(file, first, last))
-    fewest.push(1 + (starts.map(first => fewest[first]).min() else panic("a neighbor is a step")))
+    starts = List.filled_by(last, first => first).filter(first => can_jump(file, first, last))
+    fewest.push(
+      1 + (starts.map(first => fewest[first]).min() else panic("a neighbor is one jump away"))
+    )
   }
 
   fewest[fewest.size - 1]
 }
 
 // Whether every line between these two can go.
-pub fn can_step(file: TableFile, first: Int, last: Int) -> Bool {
+pub fn can_jump(file: TableFile, first: Int, last: Int) -> Bool {
   ticks = file.axes[0].ticks
   for line in first + 1..last {
     if ticks[line].is_essential { return false }

@@ -5,18 +5,28 @@
 import ./lookup { Grid }
 import ./tables { Axis }
 
-// Values are counted in fine steps, this many to a unit. It divides by every number up to 16 and by
-// 10,000, so most interpolated values are exact, and the difference of two 33-bit values fits an
+// The search counts values in grains, this many to a step. It divides by every number up to 16 and
+// by 10,000, so most interpolated values are exact, and the difference of two 33-bit values fits an
 // Int.
-pub const fine = 720_720_000
+pub const grains_per_step = 720_720_000
 
 // The positions on an axis of the lines that are kept. They rise, and include both ends.
 pub type Lines = List<Size>
 
-// The interpolated value is from `low` to `high`. Rounding never makes it look better than it is.
+// The interpolated value is from `low` to `high` grains. Rounding never makes it look better than
+// it is.
 pub data Sample { low: Int, high: Int, original: Int }
 
-// `limit` is the largest error that's allowed, in fine steps.
+// Whether the error is within a tolerance that's given in steps, or none if rounding leaves a
+// doubt.
+pub fn Sample.is_within(self, tolerance: u32) -> Bool? {
+  limit = Int(tolerance) * grains_per_step
+  (least, most) = (@low - @original, @high - @original)
+  if least > limit or most < -limit { return false }
+  if least >= -limit and most <= limit { true } else { none }
+}
+
+// `limit` is the largest error that's allowed, in grains.
 pub type Profile { samples: List<Sample>, pub readonly width: Size, pub readonly limit: Int }
 
 // `kept` has the lines of each of the grid's axes. Those of the axis `along` are ignored.
@@ -29,7 +39,7 @@ pub fn Profile.new(grid: Grid, kept: [Lines], along: Size, limit: Int) -> Profil
 // Returns a sample for each grid point, when each axis but `except` has only its kept lines.
 pub fn interpolate(grid: Grid, kept: [Lines], except: Size? = none) -> List<Sample> {
   var samples = grid.values.map(value => {
-    exact = Int(value) * fine
+    exact = Int(value) * grains_per_step
     Sample { low: exact, high: exact, original: exact }
   })
 

@@ -7,9 +7,19 @@ test "samples are interpolated across the other axes, and rounded outward" {
 
   along_y = Profile.new(grid, kept, 1, 0)
   expect along_y.width == 3
-  expect along_y.line(0)[1] == Sample { low: fine / 17, high: fine / 17 + 1, original: 9 * fine }
-  expect along_y.line(1)[1] == Sample { low: 16 * fine, high: 16 * fine, original: 9 * fine }
+  expect along_y.line(0)[1] == Sample {
+    low: grains_per_step / 17,
+    high: grains_per_step / 17 + 1,
+    original: 9 * grains_per_step,
+  }
+
+  expect along_y.line(1)[1] == Sample {
+    low: 16 * grains_per_step,
+    high: 16 * grains_per_step,
+    original: 9 * grains_per_step,
+  }
 
   // A removed line of the profile's own axis still has its values, so it can be chosen again.
-  expect Profile.new(grid, kept, 0, 0).line(1).map(sample => sample.low) == [9 * fine, 9 * fine]
+  expect Profile.new(grid, kept, 0, 0).line(1).map(sample => sample.low)
+    == [9 * grains_per_step, 9 * grains_per_step]
 }

@@ -6,7 +6,7 @@ part proofs/ranking
 
 import big { Integer }
 import parallel
-import ./audit { are_errors_of, excess, is_error_at, steps_per_unit, volume_at }
+import ./audit { are_errors_of, excess, is_error_at, thousandths_per_step, volume_at }
 import ./lookup { Fraction, Grid }
 
 // Returns the indexes of the points with the `count` largest errors, largest first. `errors` are

@@ -1,6 +1,6 @@
 // What the thin command tells its user.
 import unicode { Align }
-import ./audit { are_errors_of, steps_per_unit }
+import ./audit { are_errors_of, thousandths_per_step }
 import ./fit { Goal }
 import ./levels { Level }
 import ./lookup { Grid, grid_of }
@@ -89,7 +89,7 @@ fn over_line(before: Table, after: Table, errors: [Int]) -> Text {
   if after.tolerance <= before.tolerance { return "" }
 
   // The errors are rounded away from zero, so one is over the limit just if the exact error is.
-  limit = Int(before.tolerance) * steps_per_unit
+  limit = Int(before.tolerance) * thousandths_per_step
   count = errors.count(error => error.abs() > limit)
   "  Over the original tolerance: {count} of {errors.size} points\n"
 }
@@ -115,7 +115,7 @@ fn worst_errors(table: Table, before: Grid, after: Grid, errors: [Int], count: S
   if rows.is_empty() { no_errors } else { listing(before.axes, table.places, rows) }
 }
 
-// One line of the list of worst errors. `new_value` and `error` are in the audit's steps.
+// One line of the list of worst errors. `new_value` and `error` are in thousandths of a step.
 data Row { point: List<i32>, original: i32, new_value: Int, error: Int, percent: Int }
 
 // Returns a row for each of the worst points, in order.
@@ -132,20 +132,20 @@ fn worst_rows(table: Table, before: Grid, after: Grid, errors: [Int], count: Siz
     Row {
       point: lookup.point_at(before.axes, index),
       original,
-      new_value: Int(original) * steps_per_unit + error,
+      new_value: Int(original) * thousandths_per_step + error,
       error,
       // The error isn't zero, so neither is the tolerance.
-      percent: (100 * error.abs()).ceil_div(Int(table.tolerance) * steps_per_unit),
+      percent: (100 * error.abs()).ceil_div(Int(table.tolerance) * thousandths_per_step),
     }
   })
 }
 
 spec fn Row.describes(self, before: Grid, after: Grid, index: Int, tolerance: Int) -> Bool {
-  limit = tolerance * steps_per_unit
+  limit = tolerance * thousandths_per_step
   @point == lookup.coordinates(before.axes, index)
     and before.values.get(index) == @original
     and audit.is_error_at(before, after, index, @error)
-    and @new_value - @error == @original * steps_per_unit
+    and @new_value - @error == @original * thousandths_per_step
     and (@percent - 1) * limit < 100 * @error.abs() <= @percent * limit
 }
 
@@ -160,11 +160,11 @@ fn listing(axes: [Axis], places: Places, rows: [Row]) -> Text {
 }
 
 fn Row.cells(self, axes: [Axis], places: Places) -> List<Text> {
-  fine_places = places + audit.extra_places
+  error_places = places + audit.extra_places
   List.filled_by(axes.size, d => numbers.show(@point[d], axes[d].places)) + [
     numbers.show(@original, places),
-    numbers.show(@new_value, fine_places),
-    "{if @error > 0 { "+" } else { "" }}{numbers.show(@error, fine_places)}",
+    numbers.show(@new_value, error_places),
+    "{if @error > 0 { "+" } else { "" }}{numbers.show(@error, error_places)}",
     "{@percent}%",
   ]
 }

@@ -28,11 +28,11 @@ pub fn random_file(seed: u64) -> TableFile {
 }
 
 fn random_axis(edit rng: Rng, name: Name) -> Axis {
-  longest_step = [1, 1, 3, 40, 400_000_000][rng.below(5)]
+  widest_gap = [1, 1, 3, 40, 400_000_000][rng.below(5)]
   var value = Int(i32.min_value()) * rng.below(2), ticks = List<Tick>()
   for _ in 0..rng.between(1, 9) {
     ticks.push(Tick { value: i32(value), is_essential: rng.chance(0.1) })
-    value += rng.between(1, longest_step)
+    value += rng.between(1, widest_gap)
     if value > i32.max_value() { break }
   }
 
@@ -64,7 +64,7 @@ fn random_table(edit rng: Rng, name: Name, axes: [Axis]) -> Table {
 // The kinds of file that every rule of thinning is tried on.
 pub type Shape =
   | small        // What `random_file` makes, which is too small to be any of the others.
-  | long_axis    // One step of the search can reach more lines than it goes on from.
+  | long_axis    // One jump of the search can reach more lines than it goes on from.
   | many_tables  // An axis has more lists than a table tries to merge with.
   | namesakes    // Axes have the same name, and often the same values.
 
@@ -89,7 +89,7 @@ fn long_axis_file(edit rng: Rng) -> TableFile {
   axes = [spaced_axis(edit rng, "x", rng.between(80, 140)), spaced_axis(edit rng, "y", 3)]
   var tables = List<Table>()
   for i in 0..rng.between(1, 3) {
-    // A noisy zigzag, whose legs are long enough for the first step to have many ends.
+    // A noisy zigzag, whose legs are long enough for the first jump to have many ends.
     used = over_x_and_maybe_y(edit rng)
     (leg, tolerance) = (rng.between(45, 70), rng.between(8, 20))
     values = grid_points(axes, used).map(point => {
@@ -199,7 +199,7 @@ fn bent_line(edit rng: Rng, count: Size) -> List<Int> {
 }
 
 // Makes a file whose tables stray as far as they may from what their bare axes give, and sometimes
-// further. Some spans don't divide the search's fine steps, so that it has to round.
+// further. Some spans don't divide a step's grains, so that it has to round.
 pub fn flickering_file(seed: u64) -> TableFile {
   var rng = random.new(seed)
   names: List<Name> = ["x", "y", "a_name_that_makes_its_lists_dear"]

@@ -1,7 +1,10 @@
 // Lookup tables and the axes that they share.
 //
-// Every number is fixed-point: a whole count of units, where a unit is one in the last decimal
+// Every number is fixed-point: a whole count of steps, where a step is one in the last decimal
 // place of its axis or table. With three places, 1250 stands for 1.250.
+//
+// An interpolated value falls between steps. The search counts it in grains (profiles.stet), and
+// the audit and the report count its error in thousandths of a step (audit.stet).
 
 pub const max_places = 9
 pub const max_dimensions = 255

@@ -117,7 +117,7 @@ fn parse_table(section: Section, positions: Map<Text, Size>) -> Table {
   limit = parse_number(within)
   written = section.body.map(word => parse_number(word))
   places = max(most_places(written), limit.places)
-  tolerance = u32.of(limit.units(places))
+  tolerance = u32.of(limit.steps(places))
     else fail mistake(within, "a tolerance is from 0 to {numbers.show(u32.max_value(), places)}")
   values = List.filled_by(written.size, i => stored_value(section.body[i], written[i], places))
   Table { name, places, tolerance, axes, values }
@@ -162,7 +162,7 @@ fn not_a_number(word: Word) -> Mistake {
 fn most_places(written: [Number]) -> Places { written.map(number => number.places).max() else 0 }
 
 fn stored_value(word: Word, number: Number, places: Places) -> i32 {
-  i32.of(number.units(places)) else fail mistake(
+  i32.of(number.steps(places)) else fail mistake(
     word,
     "{word.text} doesn't fit in 32 bits with {places.with_noun("decimal place")}",
   )

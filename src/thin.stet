@@ -13,7 +13,7 @@ import parallel
 import ./audit
 import ./binary
 import ./lookup { Grid }
-import ./profiles { Lines, Profile, fine }
+import ./profiles { Lines, Profile, grains_per_step }
 import ./sharing { Group, Users }
 import ./tables { Axis, Table, TableFile }
 
@@ -98,8 +98,8 @@ fn all_lines(axis: Axis) -> Lines { List.filled_by(axis.ticks.size, line => Size
 // Returns whether the plan got better.
 fn Job.round(self, edit plan: Plan, order: Order, allowance: Allowance, lists: Lists) -> Bool {
   var is_better = false
-  for step in 0..@uses.size {
-    at = if order is :first_to_last { step } else { @uses.size - 1 - step }
+  for turn in 0..@uses.size {
+    at = if order is :first_to_last { turn } else { @uses.size - 1 - turn }
     if @uses[at].is_empty() or not can_thin(@file.axes[at]) { continue }
     if @improve_axis(edit plan, at, allowance, lists) { is_better = true }
   }
@@ -157,16 +157,16 @@ fn Plan.bytes_per_line(self, use: Use) -> Int {
   bytes
 }
 
-// Returns the largest error that a table may have once this axis has had its turn. It never falls
-// from one turn to the next, so the lines that the table already has are always within it.
+// Returns the largest error, in grains, that a table may have once this axis has had its turn. It
+// never falls from one turn to the next, so the lines that the table has are always within it.
 fn Job.limit(self, use: Use, allowance: Allowance) -> Int {
   table = @file.tables[use.table]
-  :equal_parts(order) = allowance else return Int(table.tolerance) * fine
+  :equal_parts(order) = allowance else return Int(table.tolerance) * grains_per_step
 
   this = table.axes[use.dimension]
   thinnable = table.axes.filter(at => can_thin(@file.axes[at]))
   turns = thinnable.count(at => if order is :first_to_last { at <= this } else { at >= this })
-  fine * turns / thinnable.size * table.tolerance
+  grains_per_step * turns / thinnable.size * table.tolerance
 }
 
 // Each original axis keeps its position in the file, and any extra lists come after them all.

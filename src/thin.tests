@@ -36,7 +36,7 @@ test "errors along two axes add up" {
 }
 
 test "the tolerance is divided between the axes" {
-  // Steps of 8 on both axes make 5 by 5 values. Spending it all on one axis leaves 4 by 17 or so.
+  // Jumps of 8 on both axes make 5 by 5 values. Spending it all on one axis leaves 4 by 17 or so.
   line = List.filled_by(33, i => "{i}").join(" ")
   values = List.filled_by(33 * 33, i => "{(i / 33).pow(2) + (i % 33).pow(2)}").join("\n")
   expect outline("axis x {line}\naxis y {line}\ntable t over x y within 32\n{values}")

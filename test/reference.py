@@ -138,11 +138,11 @@ def check_table(original, thinned, at, section, count, tolerance):
     assert max(map(abs, errors.values())) <= tolerance
 
     def row(point):
-        error, unit = errors[point], Fraction(1, 10**before.places)
+        error, step = errors[point], Fraction(1, 10**before.places)
         shown = Fraction(math.ceil(abs(error) * 1000), 1000) * (1 if error > 0 else -1)
         place = [Fraction(x, 10**axis.places) for x, axis in zip(point, old_axes)]
         percent = math.ceil(100 * abs(error) / tolerance)
-        return place + [was[point] * unit, (was[point] + shown) * unit, shown * unit, percent]
+        return place + [was[point] * step, (was[point] + shown) * step, shown * step, percent]
 
     worst = sorted((point for point in was if errors[point]), key=lambda point: -abs(errors[point]))
     lines = section.splitlines()

@@ -49,8 +49,8 @@ proof fn rounding_keeps_order(
 
   (p, q) = (volume_at(before, after, a), volume_at(before, after, b))
   (x, y) = (
-    excess(before, after, a).abs() * steps_per_unit,
-    excess(before, after, b).abs() * steps_per_unit,
+    excess(before, after, a).abs() * thousandths_per_step,
+    excess(before, after, b).abs() * thousandths_per_step,
   )
   if a_error.abs() > b_error.abs() { fractions_chain(y, q, b_error.abs(), 1, x, p) }
 }
