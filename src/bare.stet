@@ -77,7 +77,7 @@ fn Job.move_all_to_bare(self, edit plan: Plan, suited: [Size]) -> Bool {
 // Returns how much smaller the file would be if a table over these axes changed its lines. A list
 // goes with its last user, and a new one is paid for by its first.
 fn Job.bytes_saved(self, users: ListUsers, axes: [Size], from: [Lines], to: [Lines]) -> Int {
-  var saved = binary.value_bytes * (value_count(from) - value_count(to))
+  var saved = binary.value_size * (value_count(from) - value_count(to))
   for d, axis in axes {
     if from[d] == to[d] { continue }
     name = @file.axes[axis].name

@@ -1,12 +1,14 @@
 // The binary table file. Numbers are little-endian, and there's no padding.
 //
-//   file   "AERO", u8 version (1), u8 thinned (0 or 1), u32 axis count, u32 table count,
-//          the axes, the tables, and a u32 CRC-32 of everything before it
-//   axis   name, u8 decimal places, u32 value count, an i32 for each value, and then a bit for each
-//          value that's set if it's essential, lowest bit first and padded to a byte with zeros
-//   table  name, u8 decimal places, u32 tolerance, u8 axis count, a u32 position for each axis, and
-//          an i32 for each grid point, with the last axis changing fastest
-//   name   u8 size, and that many bytes of UTF-8
+//   file       the header, the axes, the tables, and a u32 CRC-32 of everything before it
+//   header     the signature, u32 axis count, u32 table count
+//   signature  "AERO", u8 version (1), u8 thinned (0 or 1)
+//   axis       name, u8 decimal places, u32 value count, an i32 for each value, and then a bit for
+//              each value that's set if it's essential, lowest bit first and padded to a byte with
+//              zeros
+//   table      name, u8 decimal places, u32 tolerance, u8 axis count, a u32 position for each axis,
+//              and an i32 for each grid point, with the last axis changing fastest
+//   name       u8 size, and that many bytes of UTF-8
 part proofs/binary
 
 import crc
@@ -16,10 +18,8 @@ import ./tables { Axis, Builder, Misfit, Name, Places, Table, TableFile, Tick }
 
 const magic = "AERO"
 const version = 1
-pub const value_bytes = 4
-
-// The magic, the version and the thinned flag, which say what kind of file this is.
-pub const signature_bytes = 6
+pub const value_size = 4
+pub const signature_size = 6
 
 pub data Damaged { offset: Size, problem: Text }
 
@@ -29,7 +29,7 @@ Damaged is Shown {
 
 // Returns how many bytes an axis with this name and this many values takes.
 pub fn axis_size(name: Name, count: Size) -> Int {
-  6 + name.size + value_bytes * count + count.ceil_div(8)
+  6 + name.size + value_size * count + count.ceil_div(8)
 }
 
 fn table_size(table: Table) -> Int {
@@ -37,7 +37,7 @@ fn table_size(table: Table) -> Int {
 
   proof four_bytes_for_each_position(table.axes)
   proof four_bytes_for_each_value(table.values)
-  7 + table.name.size + 4 * table.axes.size + value_bytes * table.values.size
+  7 + table.name.size + 4 * table.axes.size + value_size * table.values.size
 }
 
 pub fn file_size(file: TableFile) -> Int {
@@ -140,8 +140,8 @@ fn put_name(edit out: List<u8>, name: Name) {
 }
 
 // Whether these bytes begin as a table file does that has, or hasn't, been thinned.
-pub fn has_header(bytes: [u8], is_thinned: Bool) -> Bool {
-  claim result == layout.has_header(bytes, is_thinned)
+pub fn has_signature(bytes: [u8], is_thinned: Bool) -> Bool {
+  claim result == layout.has_signature(bytes, is_thinned)
 
   bytes.starts_with(magic.bytes + [u8(version), u8(is_thinned)])
 }
@@ -301,7 +301,7 @@ fn read_values(edit input: Cursor, count: Size) -> List<i32> {
     result.size == count and old input.rest == layout.value_bytes(result) + input.rest
   }
 
-  bytes = input.bytes(count * value_bytes)
+  bytes = input.bytes(count * value_size)
   values = bytes.load_le32s(bits => i32.wrap(bits))
   proof loads_are_words(bytes, values)
   values

@@ -11,13 +11,17 @@ pub spec fn file_bytes(file: TableFile) -> List<u8> {
 }
 
 pub spec fn header_bytes(is_thinned: Bool, axis_count: Int, table_count: Int) -> List<u8> {
-  start: List<u8> = ['A', 'E', 'R', 'O', 1, if is_thinned { 1 } else { 0 }]
-  start + word(axis_count) + word(table_count)
+  signature_bytes(is_thinned) + word(axis_count) + word(table_count)
+}
+
+// The start of the header, which says what kind of file this is.
+pub spec fn signature_bytes(is_thinned: Bool) -> List<u8> {
+  ['A', 'E', 'R', 'O', 1, if is_thinned { 1 } else { 0 }]
 }
 
 // Whether these bytes begin as a table file does that has, or hasn't, been thinned.
-pub spec fn has_header(bytes: [u8], is_thinned: Bool) -> Bool {
-  bytes.starts_with(header_bytes(is_thinned, 0, 0)[..6])
+pub spec fn has_signature(bytes: [u8], is_thinned: Bool) -> Bool {
+  bytes.starts_with(signature_bytes(is_thinned))
 }
 
 pub spec fn axis_bytes(axis: Axis) -> List<u8> {

@@ -112,20 +112,20 @@ fn refuse_if_standard_output(output: Path) {
 fn refuse_if_wrong_kind(output: Path, contents: [u8], replaces: Replaces) {
   claim succeeds == is_replaceable(contents, replaces)
 
-  if contents.is_empty() or binary.has_header(contents, is_thinned: true) { return }
-  if replaces is :table_files and binary.has_header(contents, is_thinned: false) { return }
+  if contents.is_empty() or binary.has_signature(contents, is_thinned: true) { return }
+  if replaces is :table_files and binary.has_signature(contents, is_thinned: false) { return }
   fail NotSaved.refused("{output.display()}: exists and isn't {replaces.description}")
 }
 
 spec fn is_replaceable(bytes: [u8], replaces: Replaces) -> Bool {
   bytes.is_empty()
-    or layout.has_header(bytes, true)
-    or (replaces is :table_files and layout.has_header(bytes, false))
+    or layout.has_signature(bytes, true)
+    or (replaces is :table_files and layout.has_signature(bytes, false))
 }
 
 // Returns the bytes where a table file has its signature, or fewer if the file is shorter.
 fn read_signature(path: Path) -> List<u8> {
-  var start = List.filled(binary.signature_bytes, u8(0))
+  var start = List.filled(binary.signature_size, u8(0))
   count = io.open(path).read_at(0, edit start)
   start.truncate(count)
   start

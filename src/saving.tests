@@ -102,7 +102,7 @@ fn Occupant.bytes(self, file: TableFile) -> List<u8> {
   }
 }
 
-test "a file is replaced just if it's empty, or its header is one that the command may replace" (
+test "a file is replaced just if it's empty, or its signature is one that the command may replace" (
   occupant: Occupant,
   seed: u64,
 ) with scenarios {

@@ -149,7 +149,7 @@ fn Plan.groups(self, uses: [Use]) -> List<Group> {
 
 // Returns the size of the values that a table stores for each line that it keeps on this axis.
 fn Plan.bytes_per_line(self, use: Use) -> Int {
-  var bytes = binary.value_bytes
+  var bytes = binary.value_size
   for dimension, lines in @kept[use.table] {
     if dimension != use.dimension { bytes *= lines.size }
   }
