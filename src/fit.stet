@@ -74,29 +74,46 @@ pub fn thinned_size(file: TableFile, level: Level, held: [Text]) -> Int {
   binary.file_size(thin.thin(levels.apply(file, level, held)))
 }
 
-// Each size costs a whole thinning. This asks for no more than 9 if level 100 fits, and otherwise
-// for no more than 117.
+// Each size costs a whole thinning, so none is asked for twice. The three stages take at most 51,
+// 51 and 15 sizes, which makes 117. Bisecting takes up to 7 below level 100, and up to 14 above it.
 fn Goal.search(self, size_at: fn(Level) -> Int) -> Level fails TooLarge {
+  // Tighten. If level 100 fits, that's its size, level 0's and a bisection, which makes 9.
+  // Otherwise it's that size and the 50 extra levels.
   plain_size = size_at(levels.unchanged)
-  if @has_room_for(plain_size) { return @tighten(levels.unchanged, size_at) }
+  if @search_stretch(none, levels.unchanged, plain_size, size_at) is some(level) { return level }
 
-  tightest = levels.unchanged - extra_levels
-  if @lowest_fit(tightest, levels.unchanged, size_at) is some(level) {
-    return if level > tightest { level } else { @tighten(level, size_at) }
-  }
-
+  // Loosen. That's the ceiling's size, and then a bisection or the 50 extra levels.
   allowed_size = if @up_to == levels.unchanged { plain_size } else { size_at(@up_to) }
   prove allowed_size == size_at(@up_to)
-  if @has_room_for(allowed_size) { return @bisect(levels.unchanged, @up_to, size_at) }
-
-  first_untried = max(@up_to - extra_levels, levels.unchanged + 1)
-  if @lowest_fit(first_untried, @up_to, size_at) is some(level) {
-    return if level > first_untried { level } else { @bisect(levels.unchanged, level, size_at) }
+  if @search_stretch(levels.unchanged, @up_to, allowed_size, size_at) is some(level) {
+    return level
   }
 
+  // Refuse, and say what would fit. That's the highest level's size and a bisection.
   highest_size = if @up_to == levels.highest { allowed_size } else { size_at(levels.highest) }
   if not @has_room_for(highest_size) { fail :even_at_highest(highest_size) }
   fail :at_ceiling(allowed_size, @up_to, @bisect(@up_to, levels.highest, size_at))
+}
+
+// Searches the levels above `too_low` and up to `top`, whose size is known. `too_low` is a level
+// that doesn't fit, or none to search down to 0. Returns none if neither `top` nor one of the extra
+// levels below it fits.
+fn Goal.search_stretch(
+  self,
+  too_low: Level?,
+  top: Level,
+  top_size: Int,
+  size_at: fn(Level) -> Int,
+) -> Level? {
+  if @has_room_for(top_size) { return @descend(too_low, top, size_at) }
+
+  bottom = if too_low is some(level) { level + 1 } else { 0 }
+  first_extra = max(top - extra_levels, bottom)
+  lowest = try @lowest_fit(first_extra, top, size_at)
+
+  // The extra levels are tried upward, so any but the first is just above one that didn't fit.
+  // Below the first, there may be more that do.
+  if lowest == first_extra { @descend(too_low, lowest, size_at) } else { lowest }
 }
 
 // Returns the first level in `from..to` that fits.
@@ -111,13 +128,17 @@ fn Goal.lowest_fit(self, from: Level, to: Level, size_at: fn(Level) -> Int) -> L
   none
 }
 
-// Spends spare room on accuracy, starting from a level that fits.
-fn Goal.tighten(self, enough: Level, size_at: fn(Level) -> Int) -> Level {
-  proved require enough > 0 and size_at(enough) <= @room.value()
+// Spends spare room on accuracy, starting from a level that fits. Bisecting needs a level that
+// doesn't, so level 0 is tried first if none is known.
+fn Goal.descend(self, too_low: Level?, enough: Level, size_at: fn(Level) -> Int) -> Level {
+  proved require (too_low else 0) < enough and size_at(enough) <= @room.value()
+  proved require if too_low is some(level) { size_at(level) > @room.value() }
   claim result <= enough and size_at(result) <= @room.value()
   claim result == 0 or size_at(result - 1) > @room.value()
+  claim if too_low is some(level) { result > level }
 
-  if @has_room_for(size_at(0)) { 0 } else { @bisect(0, enough, size_at) }
+  if too_low is none and @has_room_for(size_at(0)) { return 0 }
+  @bisect(too_low else 0, enough, size_at)
 }
 
 // Closes in from a level that doesn't fit and a higher one that does, until they're neighbors.

@@ -7,6 +7,16 @@ fn goal(room: Size, up_to: Ceiling) -> Goal {
 // Sizes that fall by a byte at each level, down to 1.
 fn falling(level: Level) -> Int { 10_001 - level }
 
+// The most sizes that each part of the search may ask for.
+const bisecting_below_100 = 7   // It takes 7 halvings to get from 100 levels to one.
+const bisecting_above_100 = 14  // It takes 14 from 9,900.
+const failed_stretch = 1 + 50   // Its top level, and the 50 below that.
+
+// The most for a whole search where sizes only fall, by the way that it ends.
+const most_to_tighten = 2 + bisecting_below_100                      // The 2 are levels 100 and 0.
+const most_to_loosen = failed_stretch + 1 + bisecting_above_100      // The 1 is the ceiling.
+const most_to_refuse = 2 * failed_stretch + 1 + bisecting_above_100  // The 1 is level 10,000.
+
 test "where sizes only fall, the lowest level that fits is found, and none is tried twice" {
   up_to = each(100, 101, 150, 9999, 10_000)
   for lowest in 0..=10_000 {
@@ -20,7 +30,9 @@ test "where sizes only fall, the lowest level that fits is found, and none is tr
     }
 
     expect found == min(lowest, up_to)
-    expect tried.size <= if lowest <= 100 { 9 } else if lowest <= up_to { 66 } else { 117 }
+    expect tried.size <= most_to_refuse
+    if lowest <= up_to { expect tried.size <= most_to_loosen }
+    if lowest <= 100 { expect tried.size <= most_to_tighten }
     expect Set.of(tried).size == tried.size
   }
 }
