@@ -252,7 +252,7 @@ fn read_table(edit input: Cursor, edit builder: Builder) {
   axes = read_positions(edit input)
 
   {
-    values = read_values(edit input, builder.value_count(axes))
+    values = read_values(edit input, builder.measure(axes).value_count)
     builder.add_table(Table { name, places, tolerance, axes, values })
   } catch Misfit(misfit) {
     fail damaged(start, "table {name} {misfit}")

@@ -114,16 +114,20 @@ pub fn Builder.add_axis(edit self, take axis: Axis) -> Size {
   @axes.size - 1
 }
 
-// Returns how many values a table over these axes needs.
-pub fn Builder.value_count(self, used: [Size]) -> Size fails Misfit {
+// How many values a table needs, in all and in each row.
+pub data Extent { value_count: Size, row_size: Size }
+
+// Returns the extent of a table over these axes, or fails if they don't make a grid.
+pub fn Builder.measure(self, used: [Size]) -> Extent fails Misfit {
   if not (1 <= used.size <= max_dimensions) { fail :bad_axis_count }
   if used.any(at => at >= @axes.size) { fail :unknown_axis }
   if Set.of(used.map(at => Text(@axes[at].name))).size < used.size { fail :repeated_axis }
-  point_count(used.map(at => @axes[at])) else fail :too_many_points
+  value_count = point_count(used.map(at => @axes[at])) else fail :too_many_points
+  Extent { value_count, row_size: @axes[used[used.size - 1]].ticks.size }
 }
 
 pub fn Builder.add_table(edit self, take table: Table) fails Misfit {
-  expected = @value_count(table.axes)
+  expected = @measure(table.axes).value_count
   if table.values.size != expected { fail :wrong_value_count(expected, table.values.size) }
   if @names.has(table.name) { fail :repeated_name }
   @names.add(table.name)

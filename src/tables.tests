@@ -33,7 +33,7 @@ test "a table has to fit its file" {
 test "a grid too large to count is refused" {
   var builder = Builder.new(), used = List<Size>()
   for i in 0..64 { used.push(builder.add_axis(axis("x{i}", [0, 1]))) }
-  expect builder.value_count(used) fails :too_many_points
+  expect builder.measure(used) fails :too_many_points
 }
 
 test "no file can hold a table that doesn't fit its axes" {

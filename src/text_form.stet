@@ -26,35 +26,28 @@ type Word { text: Str, line: Int }
 // A line that begins with a keyword, and the lines of numbers below it.
 type Section { keyword: Word, heading: List<Word>, body: List<Word> = [] }
 
+// What a table's heading says. `axes` are positions in the file, and `last_label` is the last of
+// them as it was written.
+type TableHeading { name: Name, axes: List<Size>, last_label: Str, tolerance: Word }
+
+// The sections that have been read so far. `positions` has each axis's, by its label.
+type Reader { builder: Builder, positions: Map<Text, Size> = Map(), labeler: Labeler = Labeler {} }
+
+// Fails at the first section that has a mistake. `add_axis` and `add_table` say which of a
+// section's mistakes comes first.
 pub fn parse(text: Str) -> TableFile fails Mistake {
-  var builder = Builder.new(), positions = Map<Text, Size>(), is_thinned = false
-  var labeler = Labeler {}
+  var reader = Reader { builder: Builder.new() }, is_thinned = false
   with_line_feeds = text.replace("\r\n", "\n").replace("\r", "\n")
   for section in split_sections(with_line_feeds) {
     match section.keyword.text {
-      "axis" => {
-        label = section.heading.first() else fail mistake(section.keyword, "expected a name")
-        if positions.has(label.text) { fail mistake(label, "there's already an axis {label.text}") }
-        positions[label.text] = builder.add_axis(parse_axis(section, edit labeler))
-      }
-      "table" => {
-        table = parse_table(section, positions)
-        name = copy table.name
-        {
-          // Rows mean nothing unless the axes make a grid, so a wrong heading is reported first.
-          _ = builder.value_count(table.axes)
-          check_rows(section, table.axes.map(at => builder.axes[at].ticks.size))
-          builder.add_table(table)
-        } catch Misfit(misfit) {
-          fail mistake(section.keyword, "table {name} {misfit}")
-        }
-      }
+      "axis" => reader.add_axis(section)
+      "table" => reader.add_table(section)
       "thinned" if section.heading.is_empty() and section.body.is_empty() => is_thinned = true
       else => fail mistake(section.keyword, "expected an axis or a table")
     }
   }
 
-  builder.finish(is_thinned)
+  (take reader.builder).finish(is_thinned)
 }
 
 fn split_sections(text: Str) -> List<Section> {
@@ -72,19 +65,32 @@ fn split_sections(text: Str) -> List<Section> {
   sections
 }
 
-fn parse_axis(section: Section, edit labeler: Labeler) -> Axis {
-  label = section.heading[0]
+// A mistake in the label is reported before one in the values.
+fn Reader.add_axis(edit self, section: Section) {
+  label = section.heading.first() else fail mistake(section.keyword, "expected a name")
+  name = @parse_label(label)
+  axis = parse_axis(label, name, (copy section.heading[1..]) + section.body)
+  @positions[label.text] = @builder.add_axis(axis)
+}
+
+// Returns the name in the next axis's label. A repeated label is reported first, then a bad name,
+// and then a label that's out of turn.
+fn Reader.parse_label(edit self, label: Word) -> Name {
+  if @positions.has(label.text) { fail mistake(label, "there's already an axis {label.text}") }
   name = parse_name(Word { ..label, text: label.text.cut('/').0 })
 
   // Only the name is stored, so any other label would be lost.
-  if label.text != labeler.next(name) {
+  if label.text != @labeler.next(name) {
     fail mistake(
       label,
       "axis {label.text}: a / only numbers the later axes of one name, in order, as in speed/2",
     )
   }
 
-  words = (copy section.heading[1..]) + section.body
+  name
+}
+
+fn parse_axis(label: Word, take name: Name, words: [Word]) -> Axis {
   if words.is_empty() { fail mistake(label, "axis {name} has no values") }
   written = words.map(word => parse_axis_value(word))
   places = most_places(written)
@@ -102,41 +108,64 @@ fn parse_axis(section: Section, edit labeler: Labeler) -> Axis {
   Axis { name, places, ticks }
 }
 
-fn parse_table(section: Section, positions: Map<Text, Size>) -> Table {
-  heading = section.heading
-  if heading.size < 5 or heading[1].text != "over" or heading[heading.size - 2].text != "within" {
-    fail mistake(section.keyword, "expected: table NAME over AXIS... within TOLERANCE")
+// Mistakes are reported in this order:
+//   1. the heading's form, its name, or an axis that isn't above it
+//   2. the tolerance or a value
+//   3. axes that don't make a grid, since rows mean nothing without one
+//   4. a line that isn't one row
+//   5. the count of values, and then a name that an earlier table has
+fn Reader.add_table(edit self, section: Section) {
+  heading = @parse_table_heading(section)
+  table = parse_table(heading, section.body)
+  {
+    extent = @builder.measure(heading.axes)
+    check_rows(heading, section.body, extent.row_size)
+    @builder.add_table(table)
+  } catch Misfit(misfit) {
+    fail mistake(section.keyword, "table {heading.name} {misfit}")
   }
+}
 
-  name = parse_name(heading[0])
-  axes = heading[2..heading.size - 2].map(label => {
-    positions.get(label.text) else fail mistake(label, "there's no axis {label.text} above")
-  })
+fn Reader.parse_table_heading(self, section: Section) -> TableHeading {
+  [name, Word { text: "over", .. }, .., last, Word { text: "within", .. }, tolerance] =
+    section.heading
+      else fail mistake(section.keyword, "expected: table NAME over AXIS... within TOLERANCE")
 
-  within = heading[heading.size - 1]
-  limit = parse_number(within)
-  written = section.body.map(word => parse_number(word))
+  TableHeading {
+    name: parse_name(name),
+    axes: section.heading[2..section.heading.size - 2].map(label => {
+      @positions.get(label.text) else fail mistake(label, "there's no axis {label.text} above")
+    }),
+    last_label: last.text,
+    tolerance,
+  }
+}
+
+// A word that isn't a number is reported before a number that's out of range. Within each of those,
+// the tolerance comes before the values.
+fn parse_table(heading: TableHeading, body: [Word]) -> Table {
+  limit = parse_number(heading.tolerance)
+  written = body.map(word => parse_number(word))
   places = max(most_places(written), limit.places)
-  tolerance = u32.of(limit.steps(places))
-    else fail mistake(within, "a tolerance is from 0 to {numbers.show(u32.max_value(), places)}")
-  values = List.filled_by(written.size, i => stored_value(section.body[i], written[i], places))
-  Table { name, places, tolerance, axes, values }
+  tolerance = u32.of(limit.steps(places)) else fail mistake(
+    heading.tolerance,
+    "a tolerance is from 0 to {numbers.show(u32.max_value(), places)}",
+  )
+
+  values = List.filled_by(written.size, i => stored_value(body[i], written[i], places))
+  Table { name: heading.name, places, tolerance, axes: heading.axes, values }
 }
 
 // Refuses a table of several axes unless it has one row on each line, or is a single column. Its
 // values would add up even if the heading had the axes in the wrong order, but its rows may not.
-fn check_rows(section: Section, axis_sizes: [Int]) {
-  lines = section.body.chunks_by(word => word.line)
-  if axis_sizes.size == 1 or lines.all(line => line.size == 1) { return }
+fn check_rows(heading: TableHeading, body: [Word], row_size: Size) {
+  lines = body.chunks_by(word => word.line)
+  if heading.axes.size == 1 or lines.all(line => line.size == 1) { return }
 
-  row_size = axis_sizes[axis_sizes.size - 1]
   wrong = lines.first_where(line => line.size != row_size) else return
-  (name, last_axis) = (section.heading[0].text, section.heading[section.heading.size - 3].text)
   row = if row_size == 1 { "1 value" } else { "{row_size} values" }
-  fail mistake(
-    wrong[0],
-    "table {name} needs {row} on each line, one for each {last_axis}, but has {wrong.size}",
-  )
+  needs = "table {heading.name} needs {row} on each line, one for each {heading.last_label}"
+  fail mistake(wrong[0], "{needs}, but has {wrong.size}")
 }
 
 fn parse_name(word: Word) -> Name {

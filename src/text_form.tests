@@ -243,6 +243,29 @@ test "an essential value that's too large or too small is quoted with its !" {
   expect problem("axis v 2 1!") == "line 1: 1! isn't above the value before it"
 }
 
+test "an axis's label is judged before its values, and its name before its number" {
+  expect problem("axis v 1\naxis v x") == "line 2: there's already an axis v"
+  expect problem("axis /3 x") == "line 1: a name has 1 to 255 printable bytes, and no /"
+  expect problem("axis v/2 {each("", "x", "2 1")}") == "line 1: axis v/2: {bad_label}"
+}
+
+test "a table's heading is judged before its numbers, and its repeated name last" {
+  start = "axis v 1 2\ntable t over v within 1\n1 2\ntable"
+  not_a_number = "isn't a number of up to 9 decimal places that fits in 32 bits"
+  expect problem("{start} a/b over within x")
+    == "line 4: expected: table NAME over AXIS... within TOLERANCE"
+  expect problem("{start} a/b over w within x")
+    == "line 4: a name has 1 to 255 printable bytes, and no /"
+  expect problem("{start} t over w within x") == "line 4: there's no axis w above"
+  expect problem("{start} t over v v within x\ny") == "line 4: x {not_a_number}"
+  expect problem("{start} t over v v within -1\ny") == "line 5: y {not_a_number}"
+  expect problem("{start} t over v v within -1\n3000000000")
+    == "line 4: a tolerance is from 0 to 4294967295"
+  expect problem("{start} t over v within 1\n1") == "line 4: table t needs 2 values, but has 1"
+  expect problem("{start} t over v within 1\n1 2")
+    == "line 4: table t has the same name as an earlier one"
+}
+
 test "a wrong row is reported after a bad number or heading, and before a wrong count" {
   start = "axis v 1 2\naxis w 1 2\ntable t over v"
   expect problem("{start} w within 1\n1 2 3\nx")
