@@ -42,7 +42,6 @@ None.
   look for a joint list for every pair. None of that excuses a miss of rule 13.
 - Tables are only cut down to their ends and essential values after that search, and only where it
   helps. So that never makes a file larger.
-- The findings in REVIEWS.md that no rule here rules out are accepted limits.
 - The speed that README.md gives for many tables is enough.
 - A tolerance is an absolute amount in the table's own units, and an error may equal it.
 - An essential value is kept by every table that used its axis, even one that gets its own list.
