@@ -259,7 +259,26 @@ test "each kind of failure has its exit code, and writes nothing" with scenarios
   })
 }
 
-test "README.md's example of thinning runs as shown" with scenarios {
+const readme: Str = embed "../README.md"
+
+fn indented(text: Str) -> Text {
+  text.lines().map(line => if line.is_empty() { "\n" } else { "    {line}\n" }).join("")
+}
+
+test "README.md's first example runs as shown, from typed tables to a fit" with scenarios {
+  expect readme.contains(indented("cat > tmp/wing.txt <<END\n{wing}END"))
+  commands = ["pack tmp/wing.txt tmp/wing.aero", "thin tmp/wing.aero tmp/small.aero --fit 110"]
+  with_tool(() => {
+    scenarios.write_file("tmp/wing.txt", wing)
+    for command in commands {
+      run = run_command(command)
+      expect run.exit_code == 0
+      expect readme.contains(indented("$ tmp/thinner {command}\n{run.stdout}"))
+    }
+  })
+}
+
+test "the glider thins to the size that README.md gives" with scenarios {
   with_packed(glider, () => {
     printed = run_command("thin glider.aero small.aero --worst 2").stdout
     expect printed.starts_with("Wrote 602 bytes, down from 4364.\n")
