@@ -139,7 +139,7 @@ fn read_target(output: Path, stat: io.Stat?) -> Target {
 
 // Fails with :changed if the output is a file that no longer holds what was read there.
 fn write_all_or_nothing(output: Path, bytes: [u8], target: Target) {
-  // These two calls each save a whole file, so none is removed, appended to or left half written.
+  // Both of these calls are all-or-nothing, unless the output is a device or is named through /dev.
   claim never uses files except [files.read, io.save, Snapshot.replace_if_unchanged]
   claim before io.save(to, saved, is_durable) { to == output and saved == bytes and is_durable }
   claim before Snapshot.replace_if_unchanged(over, to, saved, _) {
